@@ -1,0 +1,28 @@
+import math { tau }
+
+test "an arc stays on its circle, and has the right length" (from: i16, sweep: u16) {
+  degrees = F64(sweep % 361)
+  center = point(3, -4)
+  points = flatten(arc(center, 100, F64(from), degrees))
+
+  expect points.all(on_arc => distance(center, on_arc).is_near(100, 0.03))
+  expect polyline_length(points).is_near(100 * tau * degrees / 360, 0.1)
+}
+
+test "an arc runs clockwise from three o'clock" {
+  [quarter] = arc(point(0, 0), 10, 0, 90) else panic("a quarter turn is one span")
+  expect distance(quarter.start, point(10, 0)) < 1e-9
+  expect distance(quarter.end, point(0, 10)) < 1e-9
+}
+
+test "a quadratic curve gets halfway to its control point" {
+  span = Span.quadratic(point(0, 0), point(3, 6), point(6, 0))
+  expect distance(span.at(0.5), point(3, 3)) < 1e-9
+}
+
+test "a polyline crosses the gap between two spans" {
+  spans = [Span.line(point(0, 0), point(3, 4)), Span.line(point(3, 5), point(3, 7))]
+  expect polyline_length(flatten(spans)) == 8
+  expect flatten(reversed(spans)) == flatten(spans).reversed()
+  expect Bounds.around(flatten(spans)) == Bounds { low: point(0, 0), high: point(3, 7) }
+}
