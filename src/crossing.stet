@@ -1,0 +1,154 @@
+// Decides which ends of pieces are joined at one crossing. It works in whole numbers, so that ties
+// are exact.
+
+pub const half_turn = 18_000  // Angles are in hundredths of a degree.
+pub const full_turn = 2 * half_turn
+pub const max_coordinate = 2_000_000  // Lengths are in thousandths of a page unit.
+
+pub type Coordinate = Int where 0 <= it <= max_coordinate
+pub type Heading = Int where 0 <= it < full_turn
+
+pub data Spot { x: Coordinate, y: Coordinate }
+
+pub fn squared_distance(a: Spot, b: Spot) -> Int {
+  (a.x - b.x) * (a.x - b.x) + (a.y - b.y) * (a.y - b.y)
+}
+
+pub data End {
+  spot: Spot,
+  reach: Coordinate,  // how far away another end can be, and still touch this one
+  heading: Heading,   // the direction in which the piece leaves this end
+  curl: i16 = 0,      // how tightly it curves there, clockwise
+}
+
+pub fn touches(a: End, b: End) -> Bool {
+  squared = squared_distance(a.spot, b.spot)
+  squared <= a.reach * a.reach and squared <= b.reach * b.reach
+}
+
+// How far the pen turns if it arrives along one piece and leaves along the other.
+pub fn turn(a: End, b: End) -> Int {
+  claim 0 <= result <= half_turn
+  spec straight_on = a.heading + half_turn
+  claim (straight_on + result) % full_turn == b.heading
+    or (straight_on - result) % full_turn == b.heading
+
+  ((a.heading - b.heading).abs() - half_turn).abs()
+}
+
+// The lowest is joined first. Of two pairs that are equally straight, as where circles touch, the
+// better one keeps its curve, or else has the smaller gap.
+fn awkwardness(a: End, b: End) -> (Int, Int, Int) {
+  (turn(a, b), (Int(a.curl) + Int(b.curl)).abs(), squared_distance(a.spot, b.spot))
+}
+
+spec fn can_join(ends: [End], a: Int, b: Int) -> Bool {
+  0 <= a < ends.size and 0 <= b < ends.size and a != b and touches(ends[a], ends[b])
+}
+
+// Whether joins go both ways, and only between ends that touch.
+spec fn is_pairing(ends: [End], partners: [Size?]) -> Bool {
+  partners.size == ends.size and every a in 0..ends.size {
+    if partners[a] is some(b) { can_join(ends, a, b) and partners[b] == a }
+  }
+}
+
+// Whether `a` was given a partner at least as straight as `b` would have been.
+spec fn did_as_well(ends: [End], partners: [Size?], a: Int, b: Int) -> Bool {
+  0 <= a < ends.size
+    and a < partners.size
+    and 0 <= b < ends.size
+    and partners[a] is some(partner)
+    and partner < ends.size
+    and turn(ends[a], ends[partner]) <= turn(ends[a], ends[b])
+}
+
+// Returns each end's partner, or none if a stroke stops there.
+//
+// Sorting every pair would take memory for n² of them at the center of a sunburst. So this follows
+// a chain of ever better pairs until it finds one that neither end can improve on, which is a pair
+// that the sort would have joined too.
+pub fn pair_ends(ends: [End]) -> List<Size?> {
+  claim is_pairing(ends, result)
+
+  // A pair is only passed over if one of its ends was used for a pair that's at least as straight.
+  claim every a in 0..ends.size, b in 0..ends.size {
+    if can_join(ends, a, b) {
+      did_as_well(ends, result, a, b) or did_as_well(ends, result, b, a)
+    }
+  }
+
+  // The pen never has to lift between two loose ends that touch.
+  claim every a in 0..ends.size, b in 0..ends.size {
+    if result[a] is none and result[b] is none { not can_join(ends, a, b) }
+  }
+
+  var partners: List<Size?> = List.filled(ends.size, none)
+  var chain = List<Size>()
+  for first in 0..ends.size {
+    invariant is_pairing(ends, partners)
+    invariant every a in 0..ends.size, b in 0..ends.size {
+      if can_join(ends, a, b) and (a < first or partners[a] is not none) {
+        did_as_well(ends, partners, a, b) or did_as_well(ends, partners, b, a)
+      }
+    }
+
+    while partners[first] is none {
+      invariant is_pairing(ends, partners)
+      invariant every a in 0..ends.size, b in 0..ends.size {
+        if can_join(ends, a, b) and (a < first or partners[a] is not none) {
+          did_as_well(ends, partners, a, b) or did_as_well(ends, partners, b, a)
+        }
+      }
+
+      one = chain.pop() else first
+      if partners[one] is not none { continue }
+      other = best_free_partner(ends, partners, one) else {
+        if one == first { break }
+        continue
+      }
+
+      rival = best_free_partner(ends, partners, other) else panic("`one` is free and touches it")
+      if awkwardness(ends[other], ends[rival]) < awkwardness(ends[other], ends[one]) {
+        chain.push(one)
+        chain.push(other)
+      } else {
+        partners[one] = other
+        partners[other] = one
+      }
+    }
+  }
+
+  partners
+}
+
+fn best_free_partner(ends: [End], partners: [Size?], end: Size) -> Size? {
+  require partners.size == ends.size, end < ends.size
+  claim if result is some(best) { can_join(ends, end, best) and partners[best] is none }
+  claim every other in 0..ends.size {
+    if partners[other] is none and can_join(ends, end, other) {
+      result is some(best) and turn(ends[end], ends[best]) <= turn(ends[end], ends[other])
+    }
+  }
+
+  var best: Size? = none
+  for candidate in 0..ends.size {
+    invariant if best is some(found) { can_join(ends, end, found) and partners[found] is none }
+    invariant every other in 0..candidate {
+      if partners[other] is none and can_join(ends, end, other) {
+        best is some(found) and turn(ends[end], ends[found]) <= turn(ends[end], ends[other])
+      }
+    }
+
+    if candidate == end or partners[candidate] is not none { continue }
+    if not touches(ends[end], ends[candidate]) { continue }
+    if best is some(found)
+        and awkwardness(ends[end], ends[found]) <= awkwardness(ends[end], ends[candidate]) {
+      continue
+    }
+
+    best = candidate
+  }
+
+  best
+}
