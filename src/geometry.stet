@@ -61,6 +61,15 @@ pub fn Span.at(self, t: F64) -> Point {
   between(between(first, middle, t), between(middle, last, t), t)
 }
 
+// Returns a unit vector, or zero for a dot. A handle that's almost on its end is passed over, since
+// it says nothing about where the curve is seen to go.
+pub fn Span.direction_at_start(self) -> Point {
+  offsets = @controls().map(control => control - @start)
+  farthest = offsets.max_by(offset => offset.length()) else panic("there are four")
+  toward = offsets.first_where(offset => offset.length() > farthest.length() / 100) else farthest
+  toward.normalize_or_zero()
+}
+
 // The same spans, drawn from the other end.
 pub fn reversed(spans: [Span]) -> List<Span> { spans.reversed().map(span => span.reversed()) }
 

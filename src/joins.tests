@@ -1,0 +1,49 @@
+import random
+
+// Leaves the pieces in the order given, with their own coordinates as page units.
+fn join_text(text: Str, gap: F64 = default_gap) -> List<Size?> { join(design.parse(text), gap) }
+
+test "ends are joined across a gap, but not across a wider one" {
+  design = "line 100,100 200,100\nline 300,100 203,100"
+  expect join_text(design) == [none, 3, none, 1]
+  expect join_text(design, gap: 2.9) == [none, none, none, none]
+  expect join_text(design, gap: 1e300) == [none, 3, none, 1]
+  expect join_text("line 100,100 200,100\nline 200,100 9,9", gap: 0) == [none, 2, 1, none]
+}
+
+test "a curve is judged by its direction at the crossing, and not by where it ends up" {
+  // The curve leaves straight on and then bends away. The last line is only a little off.
+  curve = each("curve 200,200 300,200 200,400", "curve 200,200 200,200.01 300,200 200,400")
+  expect join_text("line 100,200 200,200\n{curve}\nline 200,200 300,190")
+    == [none, 2, 1, none, none, none]
+}
+
+test "a circle closes on itself, even where a line or another circle grazes it" {
+  expect join_text("circle 200,200 50\nline 200,150 300,150") == [1, 0, none, none]
+  expect join_text("circle 200,200 50\ncircle 200,230 80") == [1, 0, 3, 2]
+}
+
+test "a tiny piece isn't jumped over, and a dot doesn't break a line" {
+  expect join_text("line 100,100 200,100\nline 200,100 200,101\nline 200,101 300,101")
+    == [none, 2, 1, 4, 3, none]
+  expect join_text("line 100,100 200,100\nline 200,100 200,100\nline 200,100 300,100")
+    == [none, 4, none, none, 1, none]
+}
+
+test "splitting the page into crossings gives the same joins as one search of it all" (seed: u64) {
+  var rng = random.new(seed)
+  text = List
+    .filled_by(25, _ => {
+      "line {100 + rng.below(20)},{100 + rng.below(20)} {100 + rng.below(20)},{100 + rng.below(20)}"
+    })
+    .join("\n")
+
+  pieces = design.parse(text)
+  numbered = find_ends(pieces, default_gap)
+  var expected: List<Size?> = List.filled(2 * pieces.size, none)
+  for at, partner in crossing.pair_ends(numbered.map(((_, end)) => end)) {
+    if partner is some(other) { expected[numbered[at].0] = numbered[other].0 }
+  }
+
+  expect join(pieces, default_gap) == expected
+}
