@@ -1,0 +1,44 @@
+// A stroke from the top left of a square to its bottom right.
+fn square(left: i32, top: i32, size: i32) -> Footprint {
+  Footprint {
+    box: Rect { left, top, right: left + size, bottom: top + size },
+    start: point(F64(left), F64(top)),
+    end: point(F64(left + size), F64(top + size)),
+  }
+}
+
+fn order_of(footprints: [Footprint]) -> List<Size> {
+  arrange(footprints).map(visit => visit.stroke)
+}
+
+test "what counts as an outline" {
+  outline = square(0, 0, 300).box
+  expect is_outline_of(outline, square(1, 1, 299).box)
+  expect is_outline_of(outline, square(330, 0, 200).box)
+  expect is_outline_of(outline, square(0, -30, 0).box)
+  expect not is_outline_of(outline, square(331, 0, 200).box)
+  expect not is_outline_of(outline, square(0, -31, 0).box)
+  expect not is_outline_of(outline, square(330, 0, 201).box)
+  expect not is_outline_of(outline, outline)
+}
+
+test "one pot is finished before the next is begun" {
+  // The second pot is nearer to the end of the first than the first one's far detail is.
+  (big_pot, far_detail, near_detail) = (square(0, 0, 300), square(5, 5, 10), square(250, 250, 10))
+  (small_pot, its_detail) = (square(350, 300, 250), square(400, 400, 10))
+  expect order_of([its_detail, far_detail, small_pot, near_detail, big_pot]) == [4, 3, 1, 2, 0]
+}
+
+test "a detail waits for its outline, even when it's under the pen" {
+  expect order_of([square(0, 0, 300), square(305, 305, 5), square(310, 100, 290)]) == [0, 2, 1]
+}
+
+test "a stroke starts at the end that's nearer to the pen" {
+  expect arrange([square(0, 0, 100), square(60, 60, 20)])
+    == [Visit { stroke: 0, is_reversed: false }, Visit { stroke: 1, is_reversed: true }]
+}
+
+test "any heap of squares gets an order" (squares: List<(u8, u8, u8)>) {
+  footprints = squares.map(((left, top, size)) => square(left, top, size))
+  expect order_of(footprints).sorted() == List.filled_by(squares.size, stroke => stroke)
+}
