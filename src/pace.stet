@@ -1,0 +1,138 @@
+// How fast a hand moves when nobody hurries it. The timeline scales this to the running time.
+// Lengths are in page units, speeds in page units a second, and times in microseconds.
+import ./geometry { Point, between, distance }
+
+const top_speed = 650.0
+const least_speed = 22.0
+const acceleration = 2200.0
+const gentle_radius = 350.0  // A curve that's this wide is drawn at top speed.
+
+const step_length = 3.0
+const least_steps = 6
+
+// A bend is measured over this many steps on each side. That spans a flattened curve's chords, so a
+// curve that was traced with many short lines gets the same pace as a true one.
+const bend_steps = 3
+
+const dot_time = 120_000
+
+pub type Time = Int where it >= 1
+
+// The time that the pen takes over each of a stroke's steps, which are all of the same length.
+pub data Pace { step_times: List<Time> } where step_times.size > 0
+
+pub fn Pace.time(self) -> Time { @step_times.sum() }
+
+pub fn along(polyline: [Point]) -> Pace {
+  length = geometry.polyline_length(polyline)
+  steps = max((length / step_length).ceil().to_int() else panic("it's on the page"), least_steps)
+  if length < 1 { return Pace { step_times: [dot_time] } }
+
+  step = length / F64(steps)
+  speeds = speeds_along(resample(polyline, step, steps), step)
+  Pace {
+    step_times: List.filled_by(steps, at => to_time(2 * step / (speeds[at] + speeds[at + 1]))),
+  }
+}
+
+// A hand's reach takes a moment to start, and then grows more slowly than the distance.
+pub fn lift_time(from: Point, to: Point) -> Time { to_time(0.09 + distance(from, to).sqrt() / 65) }
+
+fn to_time(seconds: F64) -> Time {
+  (seconds * 1e6).ceil().to_int(1) else panic("moving takes time")
+}
+
+// Returns `steps + 1` points, each `step` farther along the polyline.
+fn resample(polyline: [Point], step: F64, steps: Int) -> List<Point> {
+  var points: List<Point> = [polyline[0]]
+  var passed = 0.0
+  for at in 1..polyline.size {
+    chord = distance(polyline[at - 1], polyline[at])
+    while points.size < steps and F64(points.size) * step < passed + chord {
+      share = (F64(points.size) * step - passed) / chord
+      points.push(between(polyline[at - 1], polyline[at], share))
+    }
+
+    passed += chord
+  }
+
+  points.push(polyline[polyline.size - 1])
+  points
+}
+
+// The pen starts and ends almost at rest, and brakes in time for each bend.
+fn speeds_along(points: [Point], step: F64) -> List<F64> {
+  last = points.size - 1
+  var speeds = List.filled_by(points.size, at => {
+    around = min(bend_steps, min(at, last - at))
+    if around == 0 { return least_speed }
+    bend = angle_between(points[at] - points[at - around], points[at + around] - points[at])
+    speed_at_bend(bend, F64(around) * step)
+  })
+
+  for at in 1..=last {
+    speeds[at] = min(speeds[at], speed_after(speeds[at - 1], step))
+  }
+
+  for at in reverse 0..last {
+    speeds[at] = min(speeds[at], speed_after(speeds[at + 1], step))
+  }
+
+  speeds
+}
+
+fn angle_between(a: Point, b: Point) -> F64 { a.cross(b).abs().atan2(a.dot(b)) }
+
+// People draw at a speed that goes as the cube root of a curve's radius (the two-thirds power law).
+// They all but stop at a corner, so the speed also falls away with the angle itself.
+fn speed_at_bend(radians: F64, length: F64) -> F64 {
+  tightness = max(radians / length * gentle_radius, 1.0)
+  max(top_speed / tightness.cbrt() * (radians / 2).cos().powi(4), least_speed)
+}
+
+fn speed_after(speed: F64, length: F64) -> F64 {
+  (speed * speed + 2 * acceleration * length).sqrt()
+}
+
+pub const whole = 1_000_000
+
+// How much of a stroke is inked after some of its time. Both are in millionths.
+pub data Keyframe { time: Int, ink: Int }
+
+// Returns about two keyframes for each frame, or fewer if the stroke has fewer steps.
+pub fn Pace.keyframes(self, frames: Size) -> List<Keyframe> {
+  // The stroke starts with no ink, and has it all when its time is up.
+  claim result.size >= 2 and result[0] == Keyframe { time: 0, ink: 0 }
+  claim result[result.size - 1] == Keyframe { time: whole, ink: whole }
+
+  // Ink never disappears.
+  claim only_grows(result)
+
+  total = @time()
+  interval = total / (2 * frames + 1)
+  var keyframes: List<Keyframe> = [Keyframe { time: 0, ink: 0 }]
+  var elapsed = 0, kept_at = 0
+  for at, step_time in @step_times {
+    invariant elapsed == @step_times[..at].sum() and 0 <= elapsed <= total
+    invariant keyframes.size >= 1 and keyframes[0] == Keyframe { time: 0, ink: 0 }
+    invariant only_grows(keyframes)
+    invariant keyframes[keyframes.size - 1].time <= elapsed * whole / total
+    invariant keyframes[keyframes.size - 1].ink <= at * whole / @step_times.size
+
+    if at > 0 and elapsed - kept_at >= interval {
+      keyframes.push(Keyframe { time: elapsed * whole / total, ink: at * whole / @step_times.size })
+      kept_at = elapsed
+    }
+
+    elapsed += step_time
+  }
+
+  keyframes.push(Keyframe { time: whole, ink: whole })
+  keyframes
+}
+
+spec fn only_grows(keyframes: [Keyframe]) -> Bool {
+  every at in 1..keyframes.size {
+    keyframes[at - 1].time <= keyframes[at].time and keyframes[at - 1].ink <= keyframes[at].ink
+  }
+}
