@@ -16,6 +16,16 @@ pub fn polyline_length(points: [Point]) -> F64 {
   length
 }
 
+// Whether a closed polyline goes round clockwise, as it's seen on the page.
+pub fn is_clockwise(points: [Point]) -> Bool {
+  var area = 0.0
+  for at in 2..points.size {
+    area += (points[at - 1] - points[0]).cross(points[at] - points[0])
+  }
+
+  area > 0
+}
+
 pub data Bounds { low: Point, high: Point }
 
 pub fn Bounds.around(points: [Point]) -> Bounds {

@@ -17,6 +17,8 @@ const least_reach = 2
 // Returns the partner of each end, or none if it's loose. Ends can be joined if they're no more
 // than `gap` page units apart.
 pub fn join(pieces: [Piece], gap: F64) -> List<Size?> {
+  claim result.size == 2 * pieces.size
+
   numbered = find_ends(pieces, gap)
   ends = numbered.map(((_, end)) => end)
   var partners: List<Size?> = List.filled(2 * pieces.size, none)

@@ -102,3 +102,7 @@ pub fn spans_from(pieces: [Piece], end: Size) -> List<Span> {
 pub fn Stroke.spans(self, pieces: [Piece]) -> List<Span> {
   @entries.flat_map(end => spans_from(pieces, end))
 }
+
+pub fn Stroke.first_end(self) -> Size { @entries[0] }
+
+pub fn Stroke.last_end(self) -> Size { opposite(@entries[@entries.size - 1]) }

@@ -1,0 +1,86 @@
+import random
+
+fn plan_for(text: Str, frames: u32 = 100) -> Plan {
+  make(page.fit(design.parse(text)), joins.default_gap, frames)
+}
+
+// The line numbers of each stroke's pieces.
+fn lines_drawn(text: Str) -> List<List<Int>> {
+  plan = plan_for(text)
+  plan.strokes.map(stroke => stroke.entries.map(end => plan.page.pieces[end / 2].line_number))
+}
+
+test "a cross of four arms is two straight strokes" {
+  expect lines_drawn("line 0,0 0,-5\nline 0,0 9,0\nline 0,5 0,0\nline -9,0 0,0") == [[4, 2], [1, 3]]
+}
+
+test "a bowl comes before its decoration, and starts at a top corner, going counterclockwise" {
+  expect lines_drawn("circle 0,4 1\nline -10,0 10,0\narc 0,0 10 0 90\narc 0,0 10 90 180")
+    == [[4, 3, 2], [1]]
+}
+
+test "a loop starts at a corner in preference to a smooth join that's higher" {
+  expect lines_drawn("arc 0,0 10 180 270\narc 0,0 10 270 360\nline -10,0 10,0") == [[3, 2, 1]]
+}
+
+test "a long stroke gets more frames than a short one, and a long lift than a short one" {
+  plan = plan_for("line 0,0 100,0\nline 100,5 90,5\nline 10,5 0,5", frames: 300)
+  expect plan.slot_of(0).frames > 3 * plan.slot_of(1).frames
+  expect plan.lift_before(2).frames > 2 * plan.lift_before(1).frames
+  expect plan.last_lift().end() == 300
+}
+
+// Points on a small grid, so that many pieces touch, tie, repeat or are dots.
+type Grid = Int where 0 <= it <= 3
+data Corner { x: Grid, y: Grid }
+type Shape = line(Corner, Corner) | curve(Corner, Corner, Corner) | arc(Corner, Grid, Grid, Grid)
+
+fn write(shape: Shape, is_backward: Bool) -> Text {
+  (kind, first, middle, last) = match shape {
+    :line(a, b) => ("line", "{a.x},{a.y}", "", "{b.x},{b.y}")
+    :curve(a, b, c) => ("curve", "{a.x},{a.y}", "{b.x},{b.y}", "{c.x},{c.y}")
+    :arc(center, radius, from, to) =>
+      ("arc {center.x},{center.y} {radius}", "{from * 90}", "", "{to * 90}")
+  }
+
+  if is_backward { "{kind} {last} {middle} {first}" } else { "{kind} {first} {middle} {last}" }
+}
+
+test "shuffling and reversing the pieces changes nothing" (
+  first: Shape,
+  rest: List<Shape>,
+  seed: u64,
+) {
+  var shapes = [first] + rest.first_items(12), rng = random.new(seed)
+  one = plan_for(shapes.map(shape => write(shape, false)).join("\n"))
+  rng.shuffle(edit shapes)
+  other = plan_for(shapes.map(shape => write(shape, rng.below(2) == 0)).join("\n"))
+
+  expect one.slots == other.slots
+  expect one.strokes.map(stroke => stroke.spans(one.page.pieces))
+    == other.strokes.map(stroke => stroke.spans(other.page.pieces))
+}
+
+test "strokes are unbroken, and none comes after a smaller one inside its box" (
+  first: Shape,
+  rest: List<Shape>,
+) {
+  plan = plan_for(([first] + rest.first_items(12)).map(shape => write(shape, false)).join("\n"))
+  var earlier = List<Bounds>()
+  for stroke in plan.strokes {
+    spans = stroke.spans(plan.page.pieces)
+    for at in 1..spans.size {
+      expect geometry.distance(spans[at - 1].end, spans[at].start) < 4.01
+    }
+
+    box = Bounds.around(geometry.flatten(spans))
+    for other in earlier {
+      is_inside = box.low.min(other.low) == box.low and box.high.max(other.high) == box.high
+      expect not is_inside
+        or (other.high - other.low).max_abs_component() + 1
+          > (box.high - box.low).max_abs_component()
+    }
+
+    earlier.push(box)
+  }
+}
