@@ -1,0 +1,52 @@
+import ./design
+import ./geometry { point }
+import ./joins
+import ./page
+
+fn svg_for(text: Str, frames: u32) -> Text {
+  style = Style { ink: colors.rgb(1, 2, 3), paper: colors.rgb(255, 255, 255), width: 4, fps: 10 }
+  render(plan.make(page.fit(design.parse(text)), joins.default_gap, frames), style)
+}
+
+test "a stroke is one path, with its gaps closed" {
+  spans = [
+    Span.line(point(0, 0), point(1.004, 2)),
+    Span.quadratic(point(1, 2), point(4, 2), point(4, 5)),
+    Span.line(point(4, 6), point(-0.5, 6)),
+  ]
+
+  expect path_data(spans) == "M0,0L1,2C3,2 4,3 4,5L4,6L-0.5,6"
+}
+
+test "one slot starts exactly when the last one ends" {
+  expect timing(Slot { first: 1, frames: 1 }, 30) == `begin="0.033333s" dur="0.033333s"`
+  expect timing(Slot { first: 2, frames: 1 }, 30) == `begin="0.066666s" dur="0.033334s"`
+  expect timing(Slot { first: 3, frames: 27 }, 30) == `begin="0.1s" dur="0.9s"`
+  expect millionths(1) == "0.000001"
+}
+
+test "a stroke is hidden until its turn, and then its dash grows" {
+  keyframes = [(0, 0), (600_000, 250_000), (1_000_000, 1_000_000)].map(((time, ink)) => Keyframe {
+    time,
+    ink,
+  })
+
+  expect ink(0, [Span.line(point(0, 0), point(9, 0))], keyframes, Slot { first: 5, frames: 20 }, 10)
+    == """
+      <path id="s1" pathLength="1" d="M0,0L9,0">
+      <set attributeName="visibility" to="hidden" begin="0s" dur="0.5s"/>
+      <animate attributeName="stroke-dasharray" begin="0.5s" dur="2s" keyTimes="0;0.6;1" values="0 2;0.25 2;1 2"/>
+      </path>
+
+      """
+}
+
+test "a dot just appears" {
+  svg = svg_for("line 3,3 3,3", 30)
+  expect svg.contains(`d="M100,100L100,100"`) and not svg.contains("stroke-dasharray")
+}
+
+test "with too few frames, every stroke is still there, and no animation is empty" {
+  svg = svg_for("line 0,0 9,0\nline 0,1 9,1\nline 0,2 9,2", each(1, 2, 5))
+  expect svg.count("<path id=") == 3 and not svg.contains(`dur="0s"`)
+}
