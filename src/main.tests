@@ -1,0 +1,76 @@
+// These tests run the real main on a simulated machine.
+import server/scenarios { CommandResult, read_file, run_command }
+
+const cross = "line 0,0 0,-5\nline 0,0 9,0\nline 0,5 0,0\nline -9,0 0,0\n"
+
+fn with_tool(scene: fn()) {
+  scenarios.run(main, autostart: false, files: [("cross", cross)], scene)
+}
+
+fn refusal(exit_code: u8, message: Str) -> CommandResult {
+  CommandResult { exit_code, stderr: "selfdraw: {message}\n" }
+}
+
+test "the SVG is the same whether it's printed or saved, and timed or counted" with scenarios {
+  with_tool(() => {
+    printed = run_command("--time 2s", input: cross)
+    expect printed.exit_code == 0 and printed.stderr == "" and printed.stdout.starts_with("<svg")
+    expect run_command("cross --frames 60 -o cross.svg") == CommandResult {}
+    expect read_file("cross.svg") == printed.stdout
+    expect run_command("cross -t 1.99s") == printed
+  })
+}
+
+test "the colors and the width can be chosen" with scenarios {
+  with_tool(() => {
+    picture = run_command("cross -t 2s --ink navy --paper transparent --width 2.5").stdout
+    expect picture.contains(`stroke="#000080" stroke-width="2.5"`)
+    expect picture.contains(`fill="#00000000"`)
+  })
+}
+
+test "the gap is in the design's own units" with scenarios {
+  with_tool(() => {
+    dashes = "line 0,0 4,0\nline 5,0 10,0"
+    expect run_command("-t 2s", input: dashes).stdout.count("<path id=") == 2
+    expect run_command("-t 2s --gap 0.9", input: dashes).stdout.count("<path id=") == 2
+    expect run_command("-t 2s --gap 1", input: dashes).stdout.count("<path id=") == 1
+  })
+}
+
+test "too short a time is kept to, with a note" with scenarios {
+  with_tool(() => {
+    hurried = run_command("cross --frames 4")
+    expect hurried.exit_code == 0
+      and hurried.stderr
+        == "selfdraw: note: with under 5 frames, some strokes or lifts are instant\n"
+    expect run_command("cross --frames 5").stderr == ""
+  })
+}
+
+test "a bad design exits with 1, and saves nothing" with scenarios {
+  with_tool(() => {
+    expect run_command("-t 2s -o out", input: "\nline 1 2 3")
+      == refusal(1, "line 2: a line takes two points: line X,Y X,Y")
+    expect run_command("-t 2s -o out", input: "# soon") == refusal(1, "the design has no pieces")
+    expect read_file("out") is none
+  })
+}
+
+test "a bad request exits with 2, and a failed save with 3" with scenarios {
+  with_tool(() => {
+    expect run_command("x -t 2s") == refusal(2, "\"x\": no such file or folder")
+    expect run_command("cross -t 1ms") == refusal(2, "--time is shorter than one frame")
+    expect run_command("cross -t 99999h") == refusal(2, "--time is too long")
+    expect run_command("cross -t 2s -o ./cross") == refusal(2, "--out would overwrite the design")
+    expect read_file("cross") == cross
+    for options in [
+      "", "-t 1s --frames 30", "--frames 0", "-t 1s --fps 0", "-t 1s --gap -1", "-t 1s --width 0",
+      "-t 1s --ink mud",
+    ] {
+      expect run_command("cross {options}").exit_code == 2
+    }
+
+    expect run_command("cross -t 2s -o no/folder").exit_code == 3
+  })
+}
