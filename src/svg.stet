@@ -4,7 +4,7 @@
 // Without its animations the file is the finished drawing. So that's what stays when they end, and
 // what a viewer shows if it can't play them.
 import colors { Color }
-import ./geometry { Point, Span }
+import ./geometry { Point, Span, point }
 import ./pace { Keyframe }
 import ./plan { Plan }
 import ./timeline { Slot }
@@ -22,12 +22,23 @@ pub fn render(plan: Plan, style: Style) -> Text {
 
     """
 
+  var pen_moves = ""
+  var last_end: Point? = none
   for index, stroke in plan.strokes {
+    spans = stroke.spans(plan.page.pieces)
     slot = plan.slot_of(index)
     keyframes = plan.paces[index].keyframes(slot.frames)
-    svg.add(ink(index, stroke.spans(plan.page.pieces), keyframes, slot, style.fps))
+    svg.add(ink(index, spans, keyframes, slot, style.fps))
+    pen_moves.add(lift(last_end, spans[0].start, plan.lift_before(index), style.fps))
+    pen_moves.add(follow_ink(spans, keyframes, slot, style.fps))
+    last_end = spans[spans.size - 1].end
   }
 
+  pen_moves.add(lift(last_end, none, plan.last_lift(), style.fps))
+  svg.add("</g>\n<g id=\"pen\" opacity=\"0\">\n")
+  svg.add(pen_picture(style.ink))
+  svg.add(fades(plan.lift_before(0), plan.last_lift(), style.fps))
+  svg.add(pen_moves)
   svg.add("</g>\n</svg>\n")
   svg
 }
@@ -48,6 +59,70 @@ fn ink(index: Size, spans: [Span], keyframes: [Keyframe], slot: Slot, fps: Frame
   }
 
   svg + "</path>\n"
+}
+
+// The tip is at the origin. The shadow stays on the paper when the pen itself is raised.
+fn pen_picture(ink_color: Color) -> Text {
+  """
+    <polygon points="0,0 30,-7 176,-9 180,0 176,9 30,7" opacity="0.13" transform="rotate(-14)"/>
+    <g id="raised"><g transform="rotate(-56)">
+    <polygon points="0,0 34,-8 34,8" fill="#e3c08d"/>
+    <polygon points="-1,0 0,-1.5 14,-3.6 14,3.6 0,1.5" fill="{ink_color}"/>
+    <rect x="40" y="-8" width="130" height="16" rx="6" fill="#2f6f73"/>
+    <rect x="48" y="-5" width="114" height="3" rx="1.5" fill="#fff" opacity="0.35"/>
+    <rect x="33" y="-8.5" width="13" height="17" rx="2" fill="#c9973f"/>
+    </g></g>
+
+    """
+}
+
+// The pen fades in as it arrives and out as it leaves, so that it doesn't cover the finished
+// drawing.
+fn fades(entrance: Slot, exit: Slot, fps: FrameRate) -> Text {
+  working = Slot { first: entrance.end(), frames: exit.first - entrance.end() }
+  var svg = ""
+  for (slot, values) in [(entrance, "0;1;1"), (working, "1;1"), (exit, "1;1;0")] {
+    if slot.frames == 0 { continue }
+    svg.add("<animate attributeName=\"opacity\" {timing(slot, fps)} values=\"{values}\"/>\n")
+  }
+
+  svg
+}
+
+// The tip takes the same path and keyframes as the ink, so the two can't drift apart.
+fn follow_ink(spans: [Span], keyframes: [Keyframe], slot: Slot, fps: FrameRate) -> Text {
+  if slot.frames == 0 { return "" }
+  if is_dot(spans) { return glide(spans[0].start, spans[0].start, slot, fps) }
+  points = keyframes.map(keyframe => millionths(keyframe.ink)).join(";")
+  """
+    <animateMotion {timing(slot, fps)} fill="freeze" calcMode="linear" keyTimes="{key_times(keyframes)}" keyPoints="{points}" path="{path_data(spans)}"/>
+
+    """
+}
+
+// Carries the pen through the air. It has no `from` as it arrives, and no `to` as it leaves.
+fn lift(from: Point?, to: Point?, slot: Slot, fps: FrameRate) -> Text {
+  if slot.frames == 0 { return "" }
+  on_paper = from else to else panic("a lift is next to a stroke")
+  aside = on_paper + point(90, 30)
+  (start, end) = (from else aside, to else aside)
+
+  // A longer reach goes higher.
+  height = min(14 + geometry.distance(start, end) / 8, 45.0)
+  raised = coordinates(point(0, -height))
+  first = if from is none { raised } else { "0,0" }
+  last = if to is none { raised } else { "0,0" }
+  glide(start, end, slot, fps) + """
+    <animateTransform href="#raised" attributeName="transform" type="translate" {timing(slot, fps)} calcMode="spline" keyTimes="0;0.5;1" keySplines="0.2 0.6 0.5 1;0.5 0 0.8 0.4" values="{first};{raised};{last}"/>
+
+    """
+}
+
+fn glide(from: Point, to: Point, slot: Slot, fps: FrameRate) -> Text {
+  """
+    <animateMotion {timing(slot, fps)} fill="freeze" calcMode="spline" keyTimes="0;1" keySplines="0.45 0 0.4 1" values="{coordinates(from)};{coordinates(to)}"/>
+
+    """
 }
 
 // A browser can't measure its way along a path that's written with no length.

@@ -1,5 +1,4 @@
 import ./design
-import ./geometry { point }
 import ./joins
 import ./page
 
@@ -49,4 +48,33 @@ test "a dot just appears" {
 test "with too few frames, every stroke is still there, and no animation is empty" {
   svg = svg_for("line 0,0 9,0\nline 0,1 9,1\nline 0,2 9,2", each(1, 2, 5))
   expect svg.count("<path id=") == 3 and not svg.contains(`dur="0s"`)
+}
+
+fn attribute(element: Str, name: Str) -> Text {
+  (_, some(rest)) = element.cut_text(" {name}=\"") else panic("there's no such attribute")
+  rest.cut('"').0
+}
+
+fn microseconds(element: Str, name: Str) -> Int {
+  seconds = attribute(element, name).trim_suffix("s").to_float() else panic("it isn't a time")
+  (seconds * 1e6).round().to_int() else panic("it's too long")
+}
+
+test "the pen's moves fill the running time, with no gap or overlap" (extra: u8) {
+  svg = svg_for("circle 0,0 9\nline 0,1 5,1\nline 2,2 2,2\ncurve 0,0 -3,-3 0,-6", u32(extra) + 1)
+  var clock = 0
+  for move in svg.lines().filter(line => line.starts_with("<animateMotion")) {
+    expect microseconds(move, "begin") == clock
+    clock += microseconds(move, "dur")
+  }
+
+  expect clock == (Int(extra) + 1) * 100_000
+}
+
+test "the pen comes down, is raised between strokes, and goes up at the end" {
+  lifts = svg_for("line 0,0 1000,0\nline 1000,48 500,48", 50)
+    .lines()
+    .filter(line => line.starts_with("<animateTransform"))
+  expect lifts.map(line => attribute(line, "values"))
+    == ["0,-25.86;0,-25.86;0,0", "0,0;0,-20;0,0", "0,0;0,-25.86;0,-25.86"]
 }
