@@ -5,6 +5,7 @@ import io
 import system
 import ./design
 import ./joins
+import ./listing
 import ./page
 import ./plan
 import ./svg
@@ -17,15 +18,16 @@ import ./svg
 //   arc X,Y RADIUS FROM TO    in degrees, clockwise from three o'clock
 //   circle X,Y RADIUS
 data Options {
-  design: cli.FileOrDash?,                      // the design, or else standard input
-  out: cli.FileOrDash?,                         // where to save, or else standard output
-  time: Duration?,                              // the running time, such as 20s or 1m30s
-  frames: Frames?,                              // the running time in frames, in place of --time
-  fps: svg.FrameRate = 30,                      // frames a second
-  gap: Gap?,                                    // join ends this far apart, in the design's units
-  ink: Color = colors.rgb(0x5a, 0x2e, 0x1b),    // any CSS color
+  design: cli.FileOrDash?,  // the design, or else standard input
+  out: cli.FileOrDash?,  // where to save, or else standard output
+  time: Duration?,  // the running time, such as 20s or 1m30s
+  frames: Frames?,  // the running time in frames, in place of --time
+  fps: svg.FrameRate = 30,  // frames a second
+  gap: Gap?,  // join ends this far apart, in the design's units
+  ink: Color = colors.rgb(0x5a, 0x2e, 0x1b),  // any CSS color
   paper: Color = colors.rgb(0xf6, 0xec, 0xdc),  // any CSS color, or transparent
-  width: Width = 4,                             // of the ink, in thousandths of the design's size
+  width: Width = 4,  // of the ink, in thousandths of the design's size
+  plan: Bool,  // list the strokes and their frames, in place of the SVG
 } where (time is none) != (frames is none), "give the running time by either --time or --frames"
 
 Options is cli.Cli {
@@ -84,9 +86,8 @@ fn run(options: Options) {
     fps: options.fps,
   }
 
-  io.save_or_print(output, add => add(svg.render(drawing, style))) catch e {
-    fail Failure.write_failed("{e}")
-  }
+  text = if options.plan { listing.render(drawing) } else { svg.render(drawing, style) }
+  io.save_or_print(output, add => add(text)) catch e { fail Failure.write_failed("{e}") }
 
   if frames < drawing.slots.size {
     needed = drawing.slots.size

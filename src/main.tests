@@ -74,3 +74,16 @@ test "a bad request exits with 2, and a failed save with 3" with scenarios {
     expect run_command("cross -t 2s -o no/folder").exit_code == 3
   })
 }
+
+test "the plan lists each stroke's pieces by their lines, and each move's frames" with scenarios {
+  with_tool(() => {
+    expect run_command("cross --frames 60 --plan").stdout.lines() == [
+      " start frames  move",
+      "     0      6  lift",
+      "     6     23  stroke 1: lines 4 2",
+      "    29      7  lift",
+      "    36     15  stroke 2: lines 1 3",
+      "    51      9  lift",
+    ]
+  })
+}
