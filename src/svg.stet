@@ -1,8 +1,9 @@
 // Writes a plan as an SVG that's animated by SMIL. Only numbers and parsed colors go into it, so
 // nothing needs escaping.
 //
-// Without its animations the file is the finished drawing. So that's what stays when they end, and
-// what a viewer shows if it can't play them.
+// Without its animations and its one style rule, the file is the finished drawing, for viewers that
+// know neither. A browser needs the rule because it may paint before the animations start, and the
+// whole drawing would flash up and vanish.
 import colors { Color }
 import ./geometry { Point, Span, point }
 import ./pace { Keyframe }
@@ -17,8 +18,9 @@ pub fn render(plan: Plan, style: Style) -> Text {
   (width, height) = (number(plan.page.size.x), number(plan.page.size.y))
   var svg = """
     <svg xmlns="http://www.w3.org/2000/svg" viewBox="0 0 {width} {height}">
+    <style>@supports (animation-name: none) \{ #ink \{ visibility: hidden } }</style>
     <rect width="{width}" height="{height}" fill="{style.paper}"/>
-    <g fill="none" stroke="{style.ink}" stroke-width="{style.width}" stroke-linecap="round" stroke-linejoin="round">
+    <g id="ink" fill="none" stroke="{style.ink}" stroke-width="{style.width}" stroke-linecap="round" stroke-linejoin="round">
 
     """
 
@@ -47,11 +49,8 @@ pub fn render(plan: Plan, style: Style) -> Text {
 // grows until it covers the path.
 fn ink(index: Size, spans: [Span], keyframes: [Keyframe], slot: Slot, fps: FrameRate) -> Text {
   var svg = "<path id=\"s{index + 1}\" pathLength=\"1\" d=\"{path_data(spans)}\">\n"
-  if slot.first > 0 {
-    before = timing(Slot { first: 0, frames: slot.first }, fps)
-    svg.add("<set attributeName=\"visibility\" to=\"hidden\" {before}/>\n")
-  }
-
+  begin = millionths(microseconds_at(slot.first, fps))
+  svg.add("<set attributeName=\"visibility\" to=\"visible\" begin=\"{begin}s\"/>\n")
   if slot.frames > 0 and not is_dot(spans) {
     dashes = keyframes.map(keyframe => "{millionths(keyframe.ink)} 2").join(";")
     svg.add("<animate attributeName=\"stroke-dasharray\" {timing(slot, fps)} ")
@@ -151,9 +150,11 @@ fn path_data(spans: [Span]) -> Text {
 
 // Both ends of the slot are rounded, and not its length, so that the next slot starts exactly here.
 fn timing(slot: Slot, fps: FrameRate) -> Text {
-  (begin, end) = (slot.first * 1_000_000 / fps, slot.end() * 1_000_000 / fps)
+  (begin, end) = (microseconds_at(slot.first, fps), microseconds_at(slot.end(), fps))
   "begin=\"{millionths(begin)}s\" dur=\"{millionths(end - begin)}s\""
 }
+
+fn microseconds_at(frame: Size, fps: FrameRate) -> Int { frame * 1_000_000 / fps }
 
 fn key_times(keyframes: [Keyframe]) -> Text {
   keyframes.map(keyframe => millionths(keyframe.time)).join(";")

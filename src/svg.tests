@@ -33,7 +33,7 @@ test "a stroke is hidden until its turn, and then its dash grows" {
   expect ink(0, [Span.line(point(0, 0), point(9, 0))], keyframes, Slot { first: 5, frames: 20 }, 10)
     == """
       <path id="s1" pathLength="1" d="M0,0L9,0">
-      <set attributeName="visibility" to="hidden" begin="0s" dur="0.5s"/>
+      <set attributeName="visibility" to="visible" begin="0.5s"/>
       <animate attributeName="stroke-dasharray" begin="0.5s" dur="2s" keyTimes="0;0.6;1" values="0 2;0.25 2;1 2"/>
       </path>
 
