@@ -1,0 +1,58 @@
+#!/usr/bin/env python3
+"""Runs large and awkward designs, and checks that every piece and frame is accounted for."""
+import math
+import os
+import random
+import subprocess
+import xml.etree.ElementTree as xml
+
+FRAMES = 36_000
+random.seed(1)
+
+
+def lattice(cells):
+    for a in range(cells + 1):
+        for b in range(cells):
+            yield f"line {a},{b} {a},{b + 1}"
+            yield f"line {b},{a} {b + 1},{a}"
+
+
+def sunburst(rays):
+    for ray in range(rays):
+        angle = math.tau * ray / rays
+        yield f"line 0,0 {math.cos(angle)},{math.sin(angle)}"
+
+
+def traced_spiral(pieces):
+    def at(step):
+        angle = 20 * math.tau * step / pieces
+        return f"{(10 + angle) * math.cos(angle):.4f},{(10 + angle) * math.sin(angle):.4f}"
+
+    return (f"line {at(step)} {at(step + 1)}" for step in range(pieces))
+
+
+def stippling(side):
+    return (f"circle {x},{y} {random.random() / 3}" for x in range(side) for y in range(side))
+
+
+def check(name, pieces, expected_strokes, *settings):
+    pieces = list(pieces)
+    random.shuffle(pieces)
+
+    def selfdraw(*options):
+        command = [os.environ["PROGRAM"], "--frames", str(FRAMES), *settings, *options]
+        return subprocess.check_output(command, input="\n".join(pieces), text=True)
+
+    rows = [row.split() for row in selfdraw("--plan").splitlines()[1:]]
+    drawn = sorted(int(line) for row in rows for line in row[5:])
+    assert drawn == list(range(1, len(pieces) + 1)), f"{name}: a piece is lost or repeated"
+    assert sum(int(row[1]) for row in rows) == FRAMES, f"{name}: the frames don't add up"
+    assert len(rows) == 2 * expected_strokes + 1, f"{name}: {len(rows) // 2} strokes"
+    paths = xml.fromstring(selfdraw()).findall(".//{*}path")
+    assert len(paths) == expected_strokes, f"{name}: {len(paths)} paths"
+
+
+check("lattice", lattice(150), 1 + 2 * 149)  # the border, and each line straight across
+check("sunburst", sunburst(4_000), 2_000, "--gap", "0")  # or the rays' tips would touch
+check("spiral", traced_spiral(100_000), 1)
+check("stippling", stippling(100), 10_000)
