@@ -1,3 +1,4 @@
+import random
 import ./design
 import ./joins
 import ./page
@@ -77,4 +78,24 @@ test "the pen comes down, is raised between strokes, and goes up at the end" {
     .filter(line => line.starts_with("<animateTransform"))
   expect lifts.map(line => attribute(line, "values"))
     == ["0,-25.86;0,-25.86;0,0", "0,0;0,-20;0,0", "0,0;0,-25.86;0,-25.86"]
+}
+
+// Numbers that are tiny, huge, or nearly the same as each other.
+const awkward: List<Text> = [
+  "0", "1", "-1", "360", "5e-324", "1e-323", "1e-160", "1e-7", "1.0000000000000002", "1e16",
+  "10000000000000002", "1e160", "1e300", "-1e300",
+]
+
+test "any design that's accepted makes a picture, however awkward its numbers" (seed: u64) {
+  var rng = random.new(seed)
+  few = List.filled_by(3, _ => awkward[rng.below(awkward.size)])
+  kinds = [("line", 4), ("curve", 6), ("curve", 8), ("circle", 3), ("arc", 5)]
+  lines = List.filled_by(1 + rng.below(3), _ => {
+    (kind, count) = kinds[rng.below(kinds.size)]
+    "{kind} {List.filled_by(count, _ => few[rng.below(few.size)]).join(" ")}"
+  })
+
+  _ = design.parse(lines.join("\n")) catch _ { return }
+  svg = svg_for(lines.join("\n"), 40)
+  expect not svg.contains("NaN") and not svg.contains("inf")
 }
