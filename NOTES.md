@@ -5,6 +5,8 @@
   text, with one piece on each line. SVG files aren't read.
 - **What if there are more strokes and lifts than frames?** The running time wins. Some of them
   then happen between two frames, and the command says so.
+- **Is it a crossing when pieces meet away from their ends?** No piece is ever cut. It carries
+  straight on through whatever meets its middle, which is the straightest continuation anyway.
 
 ## Rules that must always hold
 1. Every piece of my design is drawn, and none is drawn twice.
@@ -15,3 +17,25 @@
 5. The strokes and the pen lifts add up to exactly the number of frames that I asked for.
 6. The pen slows at corners, and lifts between strokes.
 7. The order in which I list the pieces makes no difference to the animation.
+
+## Other rules
+- An end reaches across the gap, but no farther than half the length of the shortest piece that ends
+  at the same point. So fine detail isn't joined up by accident.
+- The pen inks straight across the gap between two joined ends, except where it closes a loop.
+- Ends that touch are joined however sharp the corner is, and a piece's two ends may join each other.
+- Straightness goes by the directions at the very ends, to a hundredth of a degree. In a tie, the
+  pair that keeps its curve wins, and then the pair with the smaller gap.
+- A piece with no length is drawn as a dot, in a stroke of its own. A piece that's listed twice is
+  two pieces.
+- A stroke's size is the longer side of the box around it. It's an outline of a smaller stroke if
+  its box surrounds that one's, or if it's at least 1.5 times the size and the boxes come within a
+  tenth of its size of each other.
+- The biggest stroke is first. The details of the latest outline come next, nearest first, and then
+  whatever else is nearest.
+- An open stroke starts at the end nearer to the pen. A closed one starts at its highest corner, or
+  at its highest join if it has no corner, and goes counterclockwise.
+- The pen's arrival and its exit count as lifts, so they're inside the running time.
+- `--time` is rounded to the nearest frame. The frame rate is a whole number from 1 to 1,000, there
+  are fewer than 2^32 frames, and the ink is at most 200 wide, so that it fits in the margins.
+- A number in a design can't be beyond ±1e300, and an empty design is refused.
+- `--out` is refused if it names the design's own file.
