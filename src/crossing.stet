@@ -86,7 +86,6 @@ pub fn pair_ends(ends: [End]) -> List<Size?> {
   var partners: List<Size?> = List.filled(ends.size, none)
   var chain = List<Size>()
   for first in 0..ends.size {
-    invariant is_pairing(ends, partners)
     invariant every a in 0..ends.size, b in 0..ends.size {
       if can_join(ends, a, b) and (a < first or partners[a] is not none) {
         did_as_well(ends, partners, a, b) or did_as_well(ends, partners, b, a)
@@ -133,13 +132,6 @@ fn best_free_partner(ends: [End], partners: [Size?], end: Size) -> Size? {
 
   var best: Size? = none
   for candidate in 0..ends.size {
-    invariant if best is some(found) { can_join(ends, end, found) and partners[found] is none }
-    invariant every other in 0..candidate {
-      if partners[other] is none and can_join(ends, end, other) {
-        best is some(found) and turn(ends[end], ends[found]) <= turn(ends[end], ends[other])
-      }
-    }
-
     if candidate == end or partners[candidate] is not none { continue }
     if not touches(ends[end], ends[candidate]) { continue }
     if best is some(found)

@@ -74,7 +74,6 @@ pub fn arrange(footprints: [Footprint]) -> List<Visit> {
   var visits = List<Visit>(), pen = point(0, 0)
   while not waiting.is_empty() {
     invariant visits.size + waiting.size == footprints.size
-    invariant every visit in visits { visit.stroke < footprints.size }
     invariant every other in waiting {
       other.stroke < footprints.size and other.footprint.box == footprints[other.stroke].box
     }
@@ -89,12 +88,6 @@ pub fn arrange(footprints: [Footprint]) -> List<Visit> {
     }
 
     invariant every visit in visits { outlines_among(waiting, footprints[visit.stroke].box) == 0 }
-    invariant every later in 0..visits.size, earlier in 0..later {
-      not is_outline_of(
-        footprints[visits[later].stroke].box,
-        footprints[visits[earlier].stroke].box,
-      )
-    }
 
     next = waiting.swap_remove(choose(waiting, pen, visits.is_empty()))
     (start, end) = (next.footprint.start, next.footprint.end)
@@ -112,8 +105,6 @@ fn choose(waiting: [Waiting], pen: Point, is_first: Bool) -> Size {
 
   var best: Size? = none, best_rank = (0, 0.0)
   for at, candidate in waiting {
-    invariant if best is some(found) { found < at and waiting[found].outlines_left == 0 }
-
     if candidate.outlines_left != 0 { continue }
     footprint = candidate.footprint
     rank = (

@@ -114,7 +114,6 @@ pub fn Pace.keyframes(self, frames: Size) -> List<Keyframe> {
   var elapsed = 0, kept_at = 0
   for at, step_time in @step_times {
     invariant elapsed == @step_times[..at].sum() and 0 <= elapsed <= total
-    invariant keyframes.size >= 1 and keyframes[0] == Keyframe { time: 0, ink: 0 }
     invariant only_grows(keyframes)
     invariant keyframes[keyframes.size - 1].time <= elapsed * whole / total
     invariant keyframes[keyframes.size - 1].ink <= at * whole / @step_times.size

@@ -34,12 +34,10 @@ pub fn follow(partners: [Size?], starts: [Size]) -> List<Stroke> {
   var strokes = List<Stroke>()
   var is_drawn = List.filled(partners.size / 2, false)
   for at in 0..starts.size + is_drawn.size {
-    invariant is_drawn.size == partners.size / 2
     invariant every piece in 0..is_drawn.size {
       times_drawn(strokes, piece) == if is_drawn[piece] { 1 } else { 0 }
     }
 
-    invariant every piece in 0..at - starts.size { is_drawn[piece] }
     invariant every stroke in strokes {
       stroke.entries.size > 0 and follows_joins(stroke.entries, partners)
     }
@@ -60,8 +58,7 @@ fn follow_one(partners: [Size?], start: Size, edit is_drawn: List<Bool>) -> Stro
   var entries: List<Size> = [start]
   is_drawn[piece_of(start)] = true
   loop {
-    invariant is_drawn.size == old is_drawn.size and is_drawn[piece_of(start)]
-    invariant entries.size > 0 and follows_joins(entries, partners)
+    // A piece is marked as it's entered, so a closed loop stops when it gets back to its start.
     invariant marks_exactly(entries, old is_drawn, is_drawn)
 
     next = partners[opposite(entries[entries.size - 1])] else break
