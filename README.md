@@ -55,13 +55,13 @@ These are about the plan that the SVG is written from.
   there are enough frames, each gets at least one. Turning `--time` into frames is only tested.
 - A stroke's keyframes go from no ink to all of it, and never back.
 - At a crossing, two ends that touch are only left apart if one of them was joined to something at
-  least as straight. Finding the crossings, and measuring the directions there, is only tested.
+  least as straight. Deciding which ends touch, and measuring their directions, is only tested.
 - In the order that's chosen for the strokes' boxes, no detail comes before its outline (NOTES.md
   says what counts as one). Measuring the boxes, and drawing in that order, is only tested.
 
 ## What's only tested
 - The pen slows at corners, and each stroke's share of the frames suits its length and its bends.
-- The pen never lifts where two pieces are joined.
+- The pen never lifts where two pieces are joined, unless it has just closed a loop.
 - Shuffling or reversing the pieces doesn't change the animation.
 - The SVG itself. test/play.py plays the example in Chromium, and checks at every half frame that no
   ink disappears, that the pen stays on the end of the ink, and that it's raised between strokes. No
