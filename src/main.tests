@@ -87,3 +87,43 @@ test "the plan lists each stroke's pieces by their lines, and each move's frames
     ]
   })
 }
+
+// Expects the whole listing, when there's just one frame for each stroke and each lift.
+fn expect_strokes(pieces: [Str], strokes: [Str]) {
+  var listing = " start frames  move\n     0      1  lift\n"
+  for at, lines in strokes {
+    listing.add("     {2 * at + 1}      1  stroke {at + 1}: {lines}\n")
+    listing.add("     {2 * at + 2}      1  lift\n")
+  }
+
+  expect run_command("--frames {2 * strokes.size + 1} --plan", input: pieces.join("\n") + "\n")
+    == CommandResult { stdout: listing }
+}
+
+test "a squat pot comes before the band across its widest point" with scenarios {
+  with_tool(() => {
+    sides = [
+      "line 13,0 20,5", "line 20,5 14,12", "line 14,12 6,12", "line 6,12 0,5", "line 0,5 7,0",
+    ]
+    band = "line 0,5 20,5"
+    expect_strokes(["line 7,0 13,0"] + sides + [band], ["lines 6 5 4 3 2 1", "line 7"])
+    expect_strokes(sides + [band], ["lines 5 4 3 2 1", "line 6"])
+  })
+}
+
+test "a plate's rim comes before its spokes" with scenarios {
+  with_tool(() => {
+    expect_strokes(
+      ["circle 0,0 12", "circle 30,0 10", "line 20,0 40,0", "line 30,-10 30,10"],
+      ["line 1", "line 2", "line 4", "line 3"],
+    )
+  })
+}
+
+test "a band may overshoot its pot by a hair, but no farther" with scenarios {
+  with_tool(() => {
+    pot = ["line 0,0 12,0", "line 12,0 12,8", "line 12,8 0,8", "line 0,8 0,0"]
+    expect_strokes(pot + ["line -0.1,2 12.1,2"], ["lines 4 3 2 1", "line 5"])
+    expect_strokes(pot + ["line -0.2,2 12.2,2"], ["line 5", "lines 4 3 2 1"])
+  })
+}
