@@ -24,9 +24,10 @@ pub fn is_outline_of(outline: Rect, detail: Rect) -> Bool {
   // Two strokes never wait for each other, and nor does any longer circle of them.
   claim if result { outline.size() > detail.size() }
 
-  // A decoration that lies inside a pot's box always waits for the pot.
-  claim if outline.left < detail.left <= detail.right < outline.right
-      and outline.top < detail.top <= detail.bottom < outline.bottom {
+  // A decoration that lies inside a pot's box waits for the pot, even if it reaches the edges.
+  claim if outline.left <= detail.left <= detail.right <= outline.right
+      and outline.top <= detail.top <= detail.bottom <= outline.bottom
+      and detail != outline {
     result
   }
 

@@ -76,11 +76,42 @@ test "strokes are unbroken, and none comes after a smaller one inside its box" (
     box = Bounds.around(geometry.flatten(spans))
     for other in earlier {
       is_inside = box.low.min(other.low) == box.low and box.high.max(other.high) == box.high
-      expect not is_inside
-        or (other.high - other.low).max_abs_component() + 1
-          > (box.high - box.low).max_abs_component()
+      margin = (other.low - box.low).max(box.high - other.high).max_abs_component()
+      expect not is_inside or margin <= 0.01  // Boxes are only measured to a hundredth.
     }
 
     earlier.push(box)
   }
+}
+
+// One side is always over a fifth of the other, so a band's diagonal is shorter than its pot's.
+type Side = Int where 20 <= it <= 99
+type Overshoot = nothing | a_hair | a_hundredth
+
+test "a pot of any proportions comes before a band that overshoots by up to a hundredth" (
+  width: Side,
+  height: Side,
+  overshoot: Overshoot,
+  spacing: u8,
+) {
+  share = match overshoot {
+    :nothing => 0.0
+    :a_hair => 0.003
+    :a_hundredth => 0.01
+  }
+
+  over = share * F64(max(width, height))
+  band = each("line {-over},10 {F64(width) + over},10", "line 10,{-over} 10,{F64(height) + over}")
+
+  // The neighbor changes the page's scale, and so how the boxes are rounded.
+  strokes = lines_drawn("""
+    {band}
+    line 0,0 {width},0
+    line {width},0 {width},{height}
+    line {width},{height} 0,{height}
+    line 0,{height} 0,0
+    circle {-20 - Int(spacing)},{-20 - Int(spacing)} 1
+    """)
+
+  expect strokes.size == 3 and strokes[0].sorted() == [2, 3, 4, 5]
 }
