@@ -1,24 +1,27 @@
 # Notes
 
 ## Open questions
-- **What does the teacher's design look like as a file?** The spec doesn't say. It's read as plain
-  text, with one piece on each line. SVG files aren't read.
-- **What if there are more strokes and lifts than frames?** The running time wins. Some of them
-  then happen between two frames, and the command says so.
-- **Is it a crossing when pieces meet away from their ends?** No piece is ever cut. It carries
-  straight on through whatever meets its middle, which is the straightest continuation anyway.
+- **Should a flat dish come before a band that overshoots it by a hair?** An outline needs the longer
+  diagonal. If a dish is under about a fifth as tall as it's wide, a band can fit its box and still
+  have the longer one, as a band of 101 does across a dish of 100 by 10. The band can then come
+  first. So can a tile's diagonal that overshoots its corners.
 
 ## Rules that must always hold
 1. Every piece of my design is drawn, and none is drawn twice.
 2. Ink never disappears.
 3. Pieces that touch are joined, and at a crossing the straightest pair of unused pieces is joined
    first.
-4. A big outline is drawn before the details near it.
+4. A big outline is drawn before the details near it, and before those inside it, even if they reach
+   from edge to edge.
 5. The strokes and the pen lifts add up to exactly the number of frames that I asked for.
 6. The pen slows at corners, and lifts between strokes.
 7. The order in which I list the pieces makes no difference to the animation.
+8. Strokes never wait for each other in a ring.
 
 ## Other rules
+- No piece is cut where something meets its middle. It carries straight on.
+- With more strokes and lifts than frames, the running time wins. Some of them then happen between
+  two frames, and the command says so.
 - An end reaches across the gap, but no farther than half the length of the shortest piece that ends
   at the same point. So fine detail isn't joined up by accident.
 - The pen inks straight across the gap between two joined ends, except where it closes a loop.
@@ -28,10 +31,14 @@
 - A piece with no length is drawn as a dot, in a stroke of its own. A piece that's listed twice is
   two pieces.
 - A stroke's size is the longer side of the box around it. It's an outline of a smaller stroke if
-  its box surrounds that one's, or if it's at least 1.5 times the size and the boxes come within a
-  tenth of its size of each other.
-- The biggest stroke is first. The details of the latest outline come next, nearest first, and then
-  whatever else is nearest.
+  it's at least 1.5 times the size and the boxes come within a tenth of its size of each other.
+- A stroke is also the outline of another if that one's box fits in its own, and its own has the
+  longer diagonal. A box still fits if it sticks out, on any side, by up to a hundredth of the
+  outline's size.
+- Boxes are measured in steps of 1/100,000 of the design's longer side. A box may stick out one step
+  more, so that rounding never refuses an overshoot of exactly a hundredth.
+- The biggest stroke that has no outline is first. The details of the latest outline come next,
+  nearest first, and then whatever else is nearest.
 - An open stroke starts at the end nearer to the pen. A closed one starts at its highest corner, or
   at its highest join if it has no corner, and goes counterclockwise.
 - The pen's arrival and its exit count as lifts, so they're inside the running time.

@@ -2,12 +2,23 @@
 import ./geometry { Point, point }
 
 // A box around a stroke. It's in whole numbers, so that comparing two is exact.
-pub data Rect { left: i32, top: i32, right: i32, bottom: i32 }
+pub data Rect { left: i32, top: i32, right: i32, bottom: i32 } where left <= right and top <= bottom
 
-fn Rect.size(self) -> Int { max(Int(@right) - @left, Int(@bottom) - @top) }
+fn Rect.width(self) -> Int { Int(@right) - @left }
 
-fn Rect.encloses(self, other: Rect) -> Bool {
-  @left <= other.left and other.right <= @right and @top <= other.top and other.bottom <= @bottom
+fn Rect.height(self) -> Int { Int(@bottom) - @top }
+
+fn Rect.size(self) -> Int { max(@width(), @height()) }
+
+fn Rect.diagonal_squared(self) -> i128 { i128(@width()) * @width() + i128(@height()) * @height() }
+
+// Whether the other box sticks out by no more than a hundredth of this one's size, on any side.
+fn Rect.has_room_for(self, other: Rect) -> Bool {
+  slack = @size() / 100 + 1  // Rounding may have moved two edges one step farther apart.
+  @left - slack <= other.left
+    and other.right <= @right + slack
+    and @top - slack <= other.top
+    and other.bottom <= @bottom + slack
 }
 
 // The wider of the gaps across and down. It's negative if the boxes overlap.
@@ -18,11 +29,11 @@ fn Rect.gap_to(self, other: Rect) -> Int {
   )
 }
 
-// An outline is bigger than its detail, and either surrounds it, or is at least half as big again
+// An outline either has room for its detail and a longer diagonal, or is at least half as big again
 // and comes within a tenth of its own size of it.
 pub fn is_outline_of(outline: Rect, detail: Rect) -> Bool {
   // Two strokes never wait for each other, and nor does any longer circle of them.
-  claim if result { outline.size() > detail.size() }
+  claim if result { outline.diagonal_squared() > detail.diagonal_squared() }
 
   // A decoration that lies inside a pot's box waits for the pot, even if it reaches the edges.
   claim if outline.left <= detail.left <= detail.right <= outline.right
@@ -31,10 +42,22 @@ pub fn is_outline_of(outline: Rect, detail: Rect) -> Bool {
     result
   }
 
+  proof much_bigger_has_longer_diagonal(outline, detail)
   size = outline.size()
-  size > detail.size()
-    and (outline.encloses(detail)
-      or (2 * size >= 3 * detail.size() and 10 * outline.gap_to(detail) <= size))
+  (outline.has_room_for(detail) and outline.diagonal_squared() > detail.diagonal_squared())
+    or (size > detail.size()
+      and 2 * size >= 3 * detail.size()
+      and 10 * outline.gap_to(detail) <= size)
+}
+
+// A diagonal is at most √2 times its box's size, which is less than 1.5.
+proof fn much_bigger_has_longer_diagonal(big: Rect, small: Rect) {
+  claim if big.size() > small.size() and 2 * big.size() >= 3 * small.size() {
+    big.diagonal_squared() > small.diagonal_squared()
+  }
+
+  prove big.diagonal_squared() >= big.size() * big.size()
+  prove small.diagonal_squared() <= 2 * small.size() * small.size()
 }
 
 // All that the order depends on. A loop's two ends are the same point.
@@ -54,8 +77,9 @@ spec fn outlines_among(waiting: [Waiting], detail: Rect) -> Int {
   waiting.count(other => is_outline_of(other.footprint.box, detail))
 }
 
-// The pen starts on the biggest stroke. After that it finishes the details of the latest outline
-// before it moves on, and always takes the nearest one that's not waiting for another outline.
+// The pen starts on the biggest stroke that has no outline. After that it finishes the details of
+// the latest outline before it moves on, and always takes the nearest one that's not waiting for
+// another outline.
 pub fn arrange(footprints: [Footprint]) -> List<Visit> {
   claim result.size == footprints.size
   claim every stroke in 0..footprints.size { result.count(visit => visit.stroke == stroke) == 1 }
@@ -119,7 +143,7 @@ fn choose(waiting: [Waiting], pen: Point, is_first: Bool) -> Size {
     }
   }
 
-  best else panic("the biggest stroke has no outline to wait for")
+  best else panic("strokes never wait for each other in a ring")
 }
 
 fn release_details(edit waiting: [Waiting], outline: Rect, now: Int) {

@@ -22,6 +22,28 @@ test "what counts as an outline" {
   expect not is_outline_of(outline, outline)
 }
 
+test "a detail may stick out on any side by a hundredth of the outline's size" {
+  outline = Rect { left: 0, top: 0, right: 10_000, bottom: 8000 }
+  inner = Rect { left: 500, top: 500, right: 9500, bottom: 7500 }
+  for over in [i32(100), 102] {
+    detail = each(
+      Rect { ..inner, left: -over },
+      Rect { ..inner, top: -over },
+      Rect { ..inner, right: 10_000 + over },
+      Rect { ..inner, bottom: 8000 + over },
+    )
+
+    expect is_outline_of(outline, detail) == (over == 100)
+  }
+}
+
+test "a box that fits is only a detail if its diagonal is shorter" {
+  dish = Rect { left: 0, top: 0, right: 10_000, bottom: 1000 }
+  expect is_outline_of(dish, Rect { left: 0, top: 500, right: 10_049, bottom: 500 })
+  expect not is_outline_of(dish, Rect { left: 0, top: 500, right: 10_050, bottom: 500 })
+  expect not is_outline_of(square(0, 0, 300).box, square(1, 1, 300).box)
+}
+
 test "one pot is finished before the next is begun" {
   // The second pot is nearer to the end of the first than the first one's far detail is.
   (big_pot, far_detail, near_detail) = (square(0, 0, 300), square(5, 5, 10), square(250, 250, 10))
