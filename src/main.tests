@@ -127,3 +127,19 @@ test "a band may overshoot its pot by a hair, but no farther" with scenarios {
     expect_strokes(pot + ["line -0.2,2 12.2,2"], ["line 5", "lines 4 3 2 1"])
   })
 }
+
+test "a tile comes before its diagonals" with scenarios {
+  with_tool(() => {
+    tile = ["line 0,0 10,0", "line 10,0 10,10", "line 10,10 0,10", "line 0,10 0,0"]
+    expect_strokes(tile + ["line 0,0 10,10", "line 10,0 0,10"], [
+      "lines 4 3 2 1", "line 5", "line 6",
+    ])
+  })
+}
+
+test "a tile comes before a circle that touches its four sides" with scenarios {
+  with_tool(() => {
+    tile = ["line 20,2 30,2", "line 30,2 30,12", "line 30,12 20,12", "line 20,12 20,2"]
+    expect_strokes(["line 0,0 30,0", "circle 25,7 5"] + tile, ["line 1", "lines 6 5 4 3", "line 2"])
+  })
+}
