@@ -115,3 +115,49 @@ test "a pot of any proportions comes before a band that overshoots by up to a hu
 
   expect strokes.size == 3 and strokes[0].sorted() == [2, 3, 4, 5]
 }
+
+// A path that visits all four sides of the grid, so that its box is the whole grid.
+data Tour { left: Grid, top: Grid, right: Grid, bottom: Grid, crosses: Bool, closes: Bool }
+
+fn Tour.shapes(self) -> List<Shape> {
+  var corners: List<Corner> = [
+    Corner { x: 0, y: @left },
+    Corner { x: @top, y: 0 },
+    Corner { x: 3, y: @right },
+    Corner { x: @bottom, y: 3 },
+  ]
+
+  if @crosses { corners.swap(1, 2) }
+  List.filled_by(if @closes { 4 } else { 3 }, at => Shape.line(corners[at], corners[(at + 1) % 4]))
+}
+
+fn to_grid(on_page: F64) -> Grid {
+  ((on_page - 100) * 3 / page.design_size).round().to_int(0, 3) else panic("it's on the grid")
+}
+
+// Twice the area inside a path along the grid, exactly, or -1 if it doesn't get back to its start.
+fn fullness(cells: [(Int, Int)]) -> Int {
+  if cells[0] != cells[cells.size - 1] { return -1 }
+  var total = 0
+  for at in 1..cells.size {
+    total += (cells[at].0 - cells[at - 1].0) * (cells[at].1 + cells[at - 1].1)
+  }
+
+  total.abs()
+}
+
+test "strokes with the same box go from the most area to the least, and open ones are last" (
+  first: Tour,
+  rest: List<Tour>,
+) {
+  shapes = ([first] + rest.first_items(4)).flat_map(tour => tour.shapes())
+  plan = plan_for(shapes.map(shape => write(shape, false)).join("\n"))
+  var earlier = List<(Bounds, Int)>()
+  for stroke in plan.strokes {
+    points = geometry.flatten(stroke.spans(plan.page.pieces))
+    box = Bounds.around(points)
+    full = fullness(points.map(at => (to_grid(at.x), to_grid(at.y))))
+    for (other_box, other_full) in earlier { expect other_box != box or other_full >= full }
+    earlier.push((box, full))
+  }
+}
