@@ -35,6 +35,10 @@
 - A stroke is also the outline of another if that one's box fits in its own, and its own has the
   longer diagonal. A box still fits if it sticks out, on any side, by up to a hundredth of the
   outline's size.
+- Where two boxes are the same, a closed stroke is the outline of an open one. Of two closed strokes,
+  the one that encloses more area is the outline. Of two open ones, or two equal areas, neither is.
+- A stroke's area is the size of its signed (shoelace) area. So if it crosses itself, a part that it
+  goes round twice counts twice, and parts that it goes round in opposite directions cancel.
 - Boxes are measured in steps of 1/100,000 of the design's longer side. A box may stick out one step
   more, so that rounding never refuses an overshoot of exactly a hundredth.
 - The biggest stroke that has no outline is first. The details of the latest outline come next,

@@ -16,15 +16,18 @@ pub fn polyline_length(points: [Point]) -> F64 {
   length
 }
 
-// Whether a closed polyline goes round clockwise, as it's seen on the page.
-pub fn is_clockwise(points: [Point]) -> Bool {
-  var area = 0.0
+// The area inside a closed polyline, which is positive if it goes round clockwise, as it's seen on
+// the page. If it crosses itself, each part counts once for each turn around it, with that sign.
+pub fn signed_area(points: [Point]) -> F64 {
+  var doubled = 0.0
   for at in 2..points.size {
-    area += (points[at - 1] - points[0]).cross(points[at] - points[0])
+    doubled += (points[at - 1] - points[0]).cross(points[at] - points[0])
   }
 
-  area > 0
+  doubled / 2
 }
+
+pub fn is_clockwise(points: [Point]) -> Bool { signed_area(points) > 0 }
 
 pub data Bounds { low: Point, high: Point }
 

@@ -26,3 +26,10 @@ test "a polyline crosses the gap between two spans" {
   expect flatten(reversed(spans)) == flatten(spans).reversed()
   expect Bounds.around(flatten(spans)) == Bounds { low: point(0, 0), high: point(3, 7) }
 }
+
+test "an area is positive clockwise, and the halves of a bow tie cancel" {
+  (a, b, c, d) = (point(1, 1), point(5, 1), point(5, 4), point(1, 4))
+  expect signed_area([a, b, c, d, a]) == 12
+  expect signed_area([a, d, c, b]) == -12
+  expect signed_area([a, c, b, d, a]) == 0
+}

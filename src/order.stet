@@ -1,8 +1,12 @@
 // Chooses the order of the strokes, and the end at which each one starts.
 import ./geometry { Point, point }
 
+// Far wider than the page, and narrow enough that a squared diagonal fits in an Int.
+type Edge = i32 where -1_000_000_000 <= it <= 1_000_000_000
+
 // A box around a stroke. It's in whole numbers, so that comparing two is exact.
-pub data Rect { left: i32, top: i32, right: i32, bottom: i32 } where left <= right and top <= bottom
+pub data Rect { left: Edge, top: Edge, right: Edge, bottom: Edge }
+  where left <= right and top <= bottom
 
 fn Rect.width(self) -> Int { Int(@right) - @left }
 
@@ -10,7 +14,7 @@ fn Rect.height(self) -> Int { Int(@bottom) - @top }
 
 fn Rect.size(self) -> Int { max(@width(), @height()) }
 
-fn Rect.diagonal_squared(self) -> i128 { i128(@width()) * @width() + i128(@height()) * @height() }
+fn Rect.diagonal_squared(self) -> Int { @width() * @width() + @height() * @height() }
 
 // Whether the other box sticks out by no more than a hundredth of this one's size, on any side.
 fn Rect.has_room_for(self, other: Rect) -> Bool {
@@ -29,39 +33,55 @@ fn Rect.gap_to(self, other: Rect) -> Int {
   )
 }
 
-// An outline either has room for its detail and a longer diagonal, or is at least half as big again
-// and comes within a tenth of its own size of it.
-pub fn is_outline_of(outline: Rect, detail: Rect) -> Bool {
+// Whether this box is at least half as big again, and comes within a tenth of its own size.
+fn Rect.looms_over(self, other: Rect) -> Bool {
+  2 * @size() >= 3 * other.size() and 10 * @gap_to(other) <= @size()
+}
+
+// All that decides whether a stroke is an outline. An open stroke has no area.
+pub data Figure { box: Rect, area: Size? }
+
+// A closed stroke is fuller than an open one, even if it encloses nothing.
+fn Figure.fullness(self) -> Int { @area else -1 }
+
+spec fn Figure.rank(self) -> (Int, Int) { (@box.diagonal_squared(), @fullness()) }
+
+// Where two boxes are the same, the outline is the closed stroke that encloses more. Otherwise it
+// has the longer diagonal, and either has room for its detail, or looms over it.
+pub fn is_outline_of(outline: Figure, detail: Figure) -> Bool {
   // Two strokes never wait for each other, and nor does any longer circle of them.
-  claim if result { outline.diagonal_squared() > detail.diagonal_squared() }
+  claim if result { outline.rank() > detail.rank() }
 
   // A decoration that lies inside a pot's box waits for the pot, even if it reaches the edges.
-  claim if outline.left <= detail.left <= detail.right <= outline.right
-      and outline.top <= detail.top <= detail.bottom <= outline.bottom
-      and detail != outline {
+  claim if outline.box.left <= detail.box.left <= detail.box.right <= outline.box.right
+      and outline.box.top <= detail.box.top <= detail.box.bottom <= outline.box.bottom
+      and detail.box != outline.box {
     result
   }
 
-  proof much_bigger_has_longer_diagonal(outline, detail)
-  size = outline.size()
-  (outline.has_room_for(detail) and outline.diagonal_squared() > detail.diagonal_squared())
-    or (size > detail.size()
-      and 2 * size >= 3 * detail.size()
-      and 10 * outline.gap_to(detail) <= size)
-}
-
-// A diagonal is at most √2 times its box's size, which is less than 1.5.
-proof fn much_bigger_has_longer_diagonal(big: Rect, small: Rect) {
-  claim if big.size() > small.size() and 2 * big.size() >= 3 * small.size() {
-    big.diagonal_squared() > small.diagonal_squared()
+  // So does one that fills a closed pot's box, unless it encloses as much as the pot does.
+  claim if detail.box == outline.box and outline.area is some(area) {
+    result or (detail.area is some(detail_area) and detail_area >= area)
   }
 
-  prove big.diagonal_squared() >= big.size() * big.size()
-  prove small.diagonal_squared() <= 2 * small.size() * small.size()
+  // A small neighbor always waits too, since a diagonal is at most √2 times its box's size.
+  claim if outline.box.size() > detail.box.size() and outline.box.looms_over(detail.box) {
+    result
+  } by {
+    prove outline.box.diagonal_squared() >= outline.box.size() * outline.box.size()
+    prove detail.box.diagonal_squared() <= 2 * detail.box.size() * detail.box.size()
+  }
+
+  (outer, inner) = (outline.box, detail.box)
+  if outer.diagonal_squared() > inner.diagonal_squared() {
+    outer.has_room_for(inner) or outer.looms_over(inner)
+  } else {
+    outer == inner and outline.fullness() > detail.fullness()
+  }
 }
 
 // All that the order depends on. A loop's two ends are the same point.
-pub data Footprint { box: Rect, start: Point, end: Point }
+pub data Footprint { figure: Figure, start: Point, end: Point }
 
 pub data Visit { stroke: Size, is_reversed: Bool }
 
@@ -73,8 +93,8 @@ data Waiting {
   outlined_at: Int = 0,
 }
 
-spec fn outlines_among(waiting: [Waiting], detail: Rect) -> Int {
-  waiting.count(other => is_outline_of(other.footprint.box, detail))
+spec fn outlines_among(waiting: [Waiting], detail: Figure) -> Int {
+  waiting.count(other => is_outline_of(other.footprint.figure, detail))
 }
 
 // The pen starts on the biggest stroke that has no outline. After that it finishes the details of
@@ -87,20 +107,25 @@ pub fn arrange(footprints: [Footprint]) -> List<Visit> {
 
   // No detail is drawn before its outline.
   claim every later in 0..result.size, earlier in 0..later {
-    not is_outline_of(footprints[result[later].stroke].box, footprints[result[earlier].stroke].box)
+    not is_outline_of(
+      footprints[result[later].stroke].figure,
+      footprints[result[earlier].stroke].figure,
+    )
   }
 
   var waiting = List.filled_by(footprints.size, stroke => Waiting {
     stroke,
     footprint: footprints[stroke],
-    outlines_left: footprints.count(other => is_outline_of(other.box, footprints[stroke].box)),
+    outlines_left: footprints.count(
+      other => is_outline_of(other.figure, footprints[stroke].figure)
+    ),
   })
 
   var visits = List<Visit>(), pen = point(0, 0)
   while not waiting.is_empty() {
     invariant visits.size + waiting.size == footprints.size
     invariant every other in waiting {
-      other.stroke < footprints.size and other.footprint.box == footprints[other.stroke].box
+      other.stroke < footprints.size and other.footprint.figure == footprints[other.stroke].figure
     }
 
     invariant every stroke in 0..footprints.size {
@@ -109,17 +134,19 @@ pub fn arrange(footprints: [Footprint]) -> List<Visit> {
     }
 
     invariant every other in waiting {
-      other.outlines_left == outlines_among(waiting, other.footprint.box)
+      other.outlines_left == outlines_among(waiting, other.footprint.figure)
     }
 
-    invariant every visit in visits { outlines_among(waiting, footprints[visit.stroke].box) == 0 }
+    invariant every visit in visits {
+      outlines_among(waiting, footprints[visit.stroke].figure) == 0
+    }
 
     next = waiting.swap_remove(choose(waiting, pen, visits.is_empty()))
     (start, end) = (next.footprint.start, next.footprint.end)
     is_reversed = (end - pen).length_squared() < (start - pen).length_squared()
     pen = if is_reversed { start } else { end }
     visits.push(Visit { stroke: next.stroke, is_reversed })
-    release_details(edit waiting, next.footprint.box, visits.size)
+    release_details(edit waiting, next.footprint.figure, visits.size)
   }
 
   visits
@@ -133,7 +160,7 @@ fn choose(waiting: [Waiting], pen: Point, is_first: Bool) -> Size {
     if candidate.outlines_left != 0 { continue }
     footprint = candidate.footprint
     rank = (
-      if is_first { -footprint.box.size() } else { -candidate.outlined_at },
+      if is_first { -footprint.figure.box.size() } else { -candidate.outlined_at },
       min((footprint.start - pen).length_squared(), (footprint.end - pen).length_squared()),
     )
 
@@ -146,17 +173,21 @@ fn choose(waiting: [Waiting], pen: Point, is_first: Bool) -> Size {
   best else panic("strokes never wait for each other in a ring")
 }
 
-fn release_details(edit waiting: [Waiting], outline: Rect, now: Int) {
+fn release_details(edit waiting: [Waiting], outline: Figure, now: Int) {
+  proved require every other in waiting {
+    if is_outline_of(outline, other.footprint.figure) { other.outlines_left != 0 }
+  }
+
   claim waiting.size == old waiting.size
   claim every at in 0..waiting.size {
     waiting[at].stroke == (old waiting)[at].stroke
-      and waiting[at].footprint.box == (old waiting)[at].footprint.box
+      and waiting[at].footprint.figure == (old waiting)[at].footprint.figure
       and waiting[at].outlines_left
         == (old waiting)[at].outlines_left
-          - if is_outline_of(outline, waiting[at].footprint.box) { 1 } else { 0 }
+          - if is_outline_of(outline, waiting[at].footprint.figure) { 1 } else { 0 }
   }
 
-  claim every detail: Rect {
+  claim every detail: Figure {
     outlines_among(waiting, detail) == outlines_among(old waiting, detail)
   }
 
@@ -166,7 +197,8 @@ fn release_details(edit waiting: [Waiting], outline: Rect, now: Int) {
   }
 
   for edit other in waiting {
-    if is_outline_of(outline, other.footprint.box) {
+    if other.outlines_left == 0 { continue }  // This is quicker than comparing the figures.
+    if is_outline_of(outline, other.footprint.figure) {
       other.outlines_left -= 1
       other.outlined_at = now
     }

@@ -1,7 +1,9 @@
+fn open(box: Rect) -> Figure { Figure { box, area: none } }
+
 // A stroke from the top left of a square to its bottom right.
 fn square(left: i32, top: i32, size: i32) -> Footprint {
   Footprint {
-    box: Rect { left, top, right: left + size, bottom: top + size },
+    figure: open(Rect { left, top, right: left + size, bottom: top + size }),
     start: point(F64(left), F64(top)),
     end: point(F64(left + size), F64(top + size)),
   }
@@ -12,13 +14,13 @@ fn order_of(footprints: [Footprint]) -> List<Size> {
 }
 
 test "what counts as an outline" {
-  outline = square(0, 0, 300).box
-  expect is_outline_of(outline, square(1, 1, 299).box)
-  expect is_outline_of(outline, square(330, 0, 200).box)
-  expect is_outline_of(outline, square(0, -30, 0).box)
-  expect not is_outline_of(outline, square(331, 0, 200).box)
-  expect not is_outline_of(outline, square(0, -31, 0).box)
-  expect not is_outline_of(outline, square(330, 0, 201).box)
+  outline = square(0, 0, 300).figure
+  expect is_outline_of(outline, square(1, 1, 299).figure)
+  expect is_outline_of(outline, square(330, 0, 200).figure)
+  expect is_outline_of(outline, square(0, -30, 0).figure)
+  expect not is_outline_of(outline, square(331, 0, 200).figure)
+  expect not is_outline_of(outline, square(0, -31, 0).figure)
+  expect not is_outline_of(outline, square(330, 0, 201).figure)
   expect not is_outline_of(outline, outline)
 }
 
@@ -33,15 +35,33 @@ test "a detail may stick out on any side by a hundredth of the outline's size" {
       Rect { ..inner, bottom: 8000 + over },
     )
 
-    expect is_outline_of(outline, detail) == (over == 100)
+    expect is_outline_of(open(outline), open(detail)) == (over == 100)
   }
 }
 
 test "a box that fits is only a detail if its diagonal is shorter" {
-  dish = Rect { left: 0, top: 0, right: 10_000, bottom: 1000 }
-  expect is_outline_of(dish, Rect { left: 0, top: 500, right: 10_049, bottom: 500 })
-  expect not is_outline_of(dish, Rect { left: 0, top: 500, right: 10_050, bottom: 500 })
-  expect not is_outline_of(square(0, 0, 300).box, square(1, 1, 300).box)
+  dish = open(Rect { left: 0, top: 0, right: 10_000, bottom: 1000 })
+  expect is_outline_of(dish, open(Rect { left: 0, top: 500, right: 10_049, bottom: 500 }))
+  expect not is_outline_of(dish, open(Rect { left: 0, top: 500, right: 10_050, bottom: 500 }))
+  expect not is_outline_of(square(0, 0, 300).figure, square(1, 1, 300).figure)
+}
+
+test "where boxes are the same, only a closed stroke that encloses more is an outline" {
+  box = Rect { left: 0, top: 0, right: 10, bottom: 10 }
+  ranked = [open(box), Figure { box, area: 0 }, Figure { box, area: 99 }, Figure { box, area: 100 }]
+  (outline, detail) = (each(0..4), each(0..4))
+  expect is_outline_of(ranked[outline], ranked[detail]) == (outline > detail)
+}
+
+test "the first stroke is the biggest that has no outline" {
+  // The band overshoots its pot, so it's the biggest of all. The other pot is nearest to the pen.
+  band = Footprint {
+    figure: open(Rect { left: 1995, top: 500, right: 3005, bottom: 500 }),
+    start: point(1995, 500),
+    end: point(3005, 500),
+  }
+
+  expect order_of([band, square(0, 0, 999), square(2000, 0, 1000)]) == [2, 0, 1]
 }
 
 test "one pot is finished before the next is begun" {

@@ -2,7 +2,7 @@
 import ./design { Piece }
 import ./geometry { Bounds, Point }
 import ./joins
-import ./order { Footprint, Rect }
+import ./order { Figure, Footprint, Rect }
 import ./pace { Pace, Time }
 import ./page { Page }
 import ./strokes { Stroke }
@@ -62,7 +62,8 @@ fn starts_in_order(pieces: [Piece], partners: [Size?]) -> List<Size> {
   var footprints = List<Footprint>(), choices = List<(Size, Size)>()
   for stroke in strokes.find(partners) {
     polyline = geometry.flatten(stroke.spans(pieces))
-    (start, end) = if partners[stroke.first_end()] is none {
+    is_open = partners[stroke.first_end()] is none
+    (start, end) = if is_open {
       (stroke.first_end(), stroke.last_end())
     } else {
       only = loop_start(pieces, partners, stroke, geometry.is_clockwise(polyline))
@@ -71,7 +72,10 @@ fn starts_in_order(pieces: [Piece], partners: [Size?]) -> List<Size> {
 
     choices.push((start, end))
     footprints.push(Footprint {
-      box: box_around(polyline),
+      figure: Figure {
+        box: box_around(polyline),
+        area: if is_open { none } else { area_inside(polyline) },
+      },
       start: position(pieces, start),
       end: position(pieces, end),
     })
@@ -111,6 +115,13 @@ fn box_around(polyline: [Point]) -> Rect {
     right: hundredths(high.x),
     bottom: hundredths(high.y),
   }
+}
+
+// In square hundredths. The first rounding drops the arithmetic's noise, which could otherwise tip
+// two equal areas to different sides of a half.
+fn area_inside(polyline: [Point]) -> Size {
+  area = geometry.signed_area(polyline).abs() * 10_000
+  area.round_to(3).round().to_int() else panic("it's on the page")
 }
 
 fn hundredths(length: F64) -> i32 {

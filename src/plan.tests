@@ -161,3 +161,18 @@ test "strokes with the same box go from the most area to the least, and open one
     earlier.push((box, full))
   }
 }
+
+test "of two equal areas, the nearer is first, even if they're halfway between two steps" {
+  strokes = lines_drawn("""
+    line 0,0.06 1.3,0.06
+    line 1.3,0.06 0.88,1.28
+    line 0.88,1.28 0,0.06
+    line 0,1.28 1.3,1.28
+    line 1.3,1.28 1.16,0.06
+    line 1.16,0.06 0,1.28
+    line 0,0 0,0
+    line 3.2,3.2 3.2,3.2
+    """)
+
+  expect strokes == [[3, 2, 1], [6, 4, 5], [7], [8]]
+}
