@@ -84,3 +84,20 @@ test "any heap of squares gets an order" (squares: List<(u8, u8, u8)>) {
   footprints = squares.map(((left, top, size)) => square(left, top, size))
   expect order_of(footprints).sorted() == List.filled_by(squares.size, stroke => stroke)
 }
+
+// How far a side is moved, which is less than the slack or a little more.
+type Nudge = u8 where it <= 5
+
+test "strokes that all but fit in each other never wait in a ring" (
+  heap: List<(Nudge, Nudge, Nudge, Nudge, Nudge?)>,
+) {
+  footprints = heap.map(((left, top, right, bottom, area)) => Footprint {
+    ..square(0, 0, 300),
+    figure: Figure {
+      box: Rect { left, top, right: 300 + i32(right), bottom: 300 + i32(bottom) },
+      area: area.map(amount => Size(amount)),
+    },
+  })
+
+  expect order_of(footprints).sorted() == List.filled_by(heap.size, stroke => stroke)
+}
