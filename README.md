@@ -2,7 +2,7 @@
 
 `selfdraw` turns a heap of line segments and curves, in any order, into an animated SVG of a pen
 drawing them. It joins pieces that touch, goes straight through crossings, and draws big outlines
-before the details near them. The pen slows at corners and lifts between strokes.
+before the details inside or near them. The pen slows at corners and lifts between strokes.
 
     stet build -o tmp/selfdraw
     tmp/selfdraw examples/pots.txt --time 30s -o tmp/pots.svg
@@ -20,6 +20,18 @@ grows downward, commas count as spaces, and `#` starts a comment.
 | `curve 0,0 5,8 10,0` | a Bézier curve: a start, one or two control points, and an end |
 | `arc 5,0 5 0 180` | a center, a radius, and two angles in degrees, clockwise from three o'clock |
 | `circle 5,2 1` | a center and a radius |
+
+## Outlines
+A pot comes before its band, a tile before its diagonals, and a plate's rim before its spokes. But
+`selfdraw` goes by the box around each stroke, and boxes can only guess at what's an outline.
+NOTES.md has the exact rules.
+- A band may stick out of its pot's box by up to a hundredth of the pot's longer side. A line that
+  sticks out farther can still come first.
+- So can one that sticks out less, if that gives its box the longer diagonal. That happens with a
+  band that overshoots a very flat dish, or a diagonal that overshoots its tile's corners.
+- Where two boxes are the same, a closed stroke comes before an open one, and more area before less.
+  In a stroke that crosses itself, a part that it goes round twice counts twice, and the two halves
+  of a figure of eight cancel.
 
 ## Options
 | Option | Meaning |
@@ -57,11 +69,16 @@ These are about the plan that the SVG is written from.
 - At a crossing, two ends that touch are only left apart if one of them was joined to something at
   least as straight. Deciding which ends touch, and measuring their directions, is only tested.
 - In the order that's chosen for the strokes' boxes, no detail comes before its outline (NOTES.md
-  says what counts as one). Measuring the boxes, and drawing in that order, is only tested.
+  says what counts as one). A stroke waits for any bigger box that holds its own, even edge to edge,
+  and for a closed stroke with the same box, unless it encloses as much. Measuring the boxes and the
+  areas, how far a box may stick out, and drawing in that order, are only tested.
+- No stroke is the outline of its own outline, directly or through others, so there's no ring of
+  strokes that wait for each other.
 
 ## What's only tested
 - The pen slows at corners, and each stroke's share of the frames suits its length and its bends.
 - The pen never lifts where two pieces are joined, unless it has just closed a loop.
+- The first stroke is the biggest one that has no outline.
 - Shuffling or reversing the pieces doesn't change the animation.
 - The SVG itself. test/play.py plays the example in Chromium, and checks at every half frame that no
   ink disappears, that the pen stays on the end of the ink, and that it's raised between strokes. No
