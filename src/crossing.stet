@@ -86,6 +86,7 @@ pub fn pair_ends(ends: [End]) -> List<Size?> {
   var partners: List<Size?> = List.filled(ends.size, none)
   var chain = List<Size>()
   for first in 0..ends.size {
+    // The rule already holds for every end that has had its turn, or has been joined.
     invariant every a in 0..ends.size, b in 0..ends.size {
       if can_join(ends, a, b) and (a < first or partners[a] is not none) {
         did_as_well(ends, partners, a, b) or did_as_well(ends, partners, b, a)

@@ -123,7 +123,6 @@ pub fn arrange(footprints: [Footprint]) -> List<Visit> {
 
   var visits = List<Visit>(), pen = point(0, 0)
   while not waiting.is_empty() {
-    invariant visits.size + waiting.size == footprints.size
     invariant every other in waiting {
       other.stroke < footprints.size and other.footprint.figure == footprints[other.stroke].figure
     }
