@@ -44,7 +44,28 @@ pub data Figure { box: Rect, area: Size? }
 // A closed stroke is fuller than an open one, even if it encloses nothing.
 fn Figure.fullness(self) -> Int { @area else -1 }
 
-spec fn Figure.rank(self) -> (Int, Int) { (@box.diagonal_squared(), @fullness()) }
+// The claims measure boxes for themselves, so that a slip in the code above can't change them too.
+spec fn Rect.longer_side(self) -> Int { max(@right - @left, @bottom - @top) }
+
+spec fn Rect.corner_to_corner(self) -> Int {
+  (@right - @left) * (@right - @left) + (@bottom - @top) * (@bottom - @top)
+}
+
+// Whether the other box would be inside this one, if each side were moved out by `margin`.
+spec fn Rect.holds(self, other: Rect, margin: Int) -> Bool {
+  @left - margin <= other.left <= other.right <= @right + margin
+    and @top - margin <= other.top <= other.bottom <= @bottom + margin
+}
+
+// Whether the other box would at least touch this one, if each side were moved out by `margin`.
+spec fn Rect.reaches(self, other: Rect, margin: Int) -> Bool {
+  @left - margin <= other.right
+    and other.left <= @right + margin
+    and @top - margin <= other.bottom
+    and other.top <= @bottom + margin
+}
+
+spec fn Figure.rank(self) -> (Int, Int) { (@box.corner_to_corner(), @area else -1) }
 
 // Where two boxes are the same, the outline is the closed stroke that encloses more. Otherwise it
 // has the longer diagonal, and either has room for its detail, or looms over it.
@@ -52,24 +73,42 @@ pub fn is_outline_of(outline: Figure, detail: Figure) -> Bool {
   // Two strokes never wait for each other, and nor does any longer circle of them.
   claim if result { outline.rank() > detail.rank() }
 
+  // These are the only three ways to be an outline.
+  spec size = outline.box.longer_side()
+  spec is_fuller = outline.box == detail.box
+    and outline.area is some(area)
+    and not (detail.area is some(detail_area) and detail_area >= area)
+  spec has_room = outline.box.corner_to_corner() > detail.box.corner_to_corner()
+    and outline.box.holds(detail.box, size / 100 + 1)
+  spec is_big_neighbor = size > 0
+    and 2 * size >= 3 * detail.box.longer_side()
+    and outline.box.reaches(detail.box, size / 10)
+  claim result == (is_fuller or has_room or is_big_neighbor) by {
+    // A small neighbor has the shorter diagonal, since that's at most √2 times its box's size.
+    prove outline.box.corner_to_corner() >= size * size
+    prove detail.box.corner_to_corner() <= 2 * detail.box.longer_side() * detail.box.longer_side()
+  }
+
   // A decoration that lies inside a pot's box waits for the pot, even if it reaches the edges.
-  claim if outline.box.left <= detail.box.left <= detail.box.right <= outline.box.right
-      and outline.box.top <= detail.box.top <= detail.box.bottom <= outline.box.bottom
-      and detail.box != outline.box {
-    result
-  }
+  claim if outline.box.holds(detail.box, 0) and detail.box != outline.box { result }
 
-  // So does one that fills a closed pot's box, unless it encloses as much as the pot does.
-  claim if detail.box == outline.box and outline.area is some(area) {
-    result or (detail.area is some(detail_area) and detail_area >= area)
-  }
-
-  // A small neighbor always waits too, since a diagonal is at most √2 times its box's size.
-  claim if outline.box.size() > detail.box.size() and outline.box.looms_over(detail.box) {
+  // So does a level or upright band that overshoots by a hundredth, unless the pot is very flat.
+  spec shorter_side =
+    min(outline.box.right - outline.box.left, outline.box.bottom - outline.box.top)
+  spec is_band = detail.box.top == detail.box.bottom or detail.box.left == detail.box.right
+  claim if is_band and 4 * shorter_side >= size > 0 and outline.box.holds(detail.box, size / 100) {
     result
   } by {
-    prove outline.box.diagonal_squared() >= outline.box.size() * outline.box.size()
-    prove detail.box.diagonal_squared() <= 2 * detail.box.size() * detail.box.size()
+    spec length = detail.box.longer_side()
+    prove outline.box.corner_to_corner() == size * size + shorter_side * shorter_side
+    prove detail.box.corner_to_corner() == length * length
+    band_is_shorter(size, shorter_side, length)
+  }
+
+  // A stroke never waits for one that's far away, or for one that's plainly smaller.
+  claim if result {
+    outline.box.reaches(detail.box, size / 10 + 1)
+      and 100 * detail.box.longer_side() <= 102 * size + 200
   }
 
   (outer, inner) = (outline.box, detail.box)
@@ -78,6 +117,14 @@ pub fn is_outline_of(outline: Figure, detail: Figure) -> Bool {
   } else {
     outer == inner and outline.fullness() > detail.fullness()
   }
+}
+
+proof fn band_is_shorter(long: Int, short: Int, band: Int) {
+  require 4 * short >= long > 0, 0 <= 100 * band <= 102 * long
+  claim band * band < long * long + short * short
+
+  prove 16 * short * short >= long * long
+  prove 10_000 * band * band <= 102 * 102 * long * long
 }
 
 // All that the order depends on. A loop's two ends are the same point.
