@@ -1,4 +1,6 @@
 // Chooses the order of the strokes, and the end at which each one starts.
+part proofs/order
+
 import ./geometry { Point, point }
 
 // Far wider than the page, and narrow enough that a squared diagonal fits in an Int.
@@ -119,14 +121,6 @@ pub fn is_outline_of(outline: Figure, detail: Figure) -> Bool {
   }
 }
 
-proof fn band_is_shorter(long: Int, short: Int, band: Int) {
-  require 4 * short >= long > 0, 0 <= 100 * band <= 102 * long
-  claim band * band < long * long + short * short
-
-  prove 16 * short * short >= long * long
-  prove 10_000 * band * band <= 102 * 102 * long * long
-}
-
 // All that the order depends on. A loop's two ends are the same point.
 pub data Footprint { figure: Figure, start: Point, end: Point }
 
@@ -137,17 +131,51 @@ data Waiting {
   footprint: Footprint,
   outlines_left: Int,
   // When its latest outline was drawn, counting from 1, or 0 if none has been.
-  outlined_at: Int = 0,
+  outlined_at: Size = 0,
 }
 
 spec fn outlines_among(waiting: [Waiting], detail: Figure) -> Int {
+  opaque
+
+  claim result >= 0
+
   waiting.count(other => is_outline_of(other.footprint.figure, detail))
+}
+
+// Whether each stroke knows how many of its outlines are still waiting.
+spec fn is_tallied(waiting: [Waiting]) -> Bool {
+  opaque
+  every one in waiting {
+    one.outlines_left == outlines_among(waiting, one.footprint.figure)
+  }
+}
+
+spec fn is_from(footprints: [Footprint], one: Waiting) -> Bool {
+  one.stroke < footprints.size and one.footprint.figure == footprints[one.stroke].figure
+}
+
+spec fn times_waiting(waiting: [Waiting], stroke: Int) -> Int {
+  opaque
+  waiting.count(one => one.stroke == stroke)
+}
+
+// Whether every stroke that's bigger than this one has an outline.
+spec fn is_biggest_free(footprints: [Footprint], stroke: Int) -> Bool {
+  opaque
+  0 <= stroke < footprints.size and every other in footprints {
+    other.figure.box.longer_side() <= footprints[stroke].figure.box.longer_side()
+      or footprints.count(outline => is_outline_of(outline.figure, other.figure)) > 0
+  }
 }
 
 // The pen starts on the biggest stroke that has no outline. After that it finishes the details of
 // the latest outline before it moves on, and always takes the nearest one that's not waiting for
 // another outline.
 pub fn arrange(footprints: [Footprint]) -> List<Visit> {
+  // Some stroke is always ready, so every heap of strokes gets an order.
+  claim never panics
+  claim terminates
+
   claim result.size == footprints.size
   claim every stroke in 0..footprints.size { result.count(visit => visit.stroke == stroke) == 1 }
   claim every visit in result { visit.stroke < footprints.size }
@@ -160,49 +188,149 @@ pub fn arrange(footprints: [Footprint]) -> List<Visit> {
     )
   }
 
-  var waiting = List.filled_by(footprints.size, stroke => Waiting {
+  // The first stroke is the biggest that has no outline.
+  claim if result.size > 0 { is_biggest_free(footprints, result[0].stroke) }
+
+  var waiting = line_up(footprints), visits = List<Visit>(), pen = point(0, 0)
+  spec at_first = waiting
+  while not waiting.is_empty() {
+    invariant visits.size + waiting.size == footprints.size and is_tallied(waiting)
+    invariant every one in waiting { is_from(footprints, one) }
+    invariant every stroke in 0..footprints.size {
+      visits.count(visit => visit.stroke == stroke) + times_waiting(waiting, stroke) == 1
+    }
+
+    invariant every visit in visits {
+      visit.stroke < footprints.size
+        and outlines_among(waiting, footprints[visit.stroke].figure) == 0
+    }
+
+    invariant every later in 0..visits.size, earlier in 0..later {
+      not is_outline_of(
+        footprints[visits[later].stroke].figure,
+        footprints[visits[earlier].stroke].figure,
+      )
+    }
+
+    invariant if visits.size == 0 {
+      identical(waiting, at_first)
+    } else {
+      is_biggest_free(footprints, visits[0].stroke)
+    }
+
+    proof one_is_ready(waiting)
+    chosen = choose(waiting, pen, visits.is_empty())
+    prove if visits.size == 0 { is_biggest_free(footprints, waiting[chosen].stroke) } by {
+      first_is_biggest(footprints, waiting, chosen)
+    }
+
+    next = take_out(edit waiting, chosen, visits.size + 1)
+    (start, end) = (next.footprint.start, next.footprint.end)
+    is_reversed = (end - pen).length_squared() < (start - pen).length_squared()
+    pen = if is_reversed { start } else { end }
+    visits.push(Visit { stroke: next.stroke, is_reversed })
+  }
+
+  visits
+}
+
+spec fn is_line_up(footprints: [Footprint], waiting: [Waiting]) -> Bool {
+  opaque
+  waiting.size == footprints.size and every at, one in waiting {
+    one.stroke == at
+      and is_from(footprints, one)
+      and one.outlines_left
+        == footprints.count(other => is_outline_of(other.figure, footprints[at].figure))
+  }
+}
+
+fn line_up(footprints: [Footprint]) -> List<Waiting> {
+  claim result.size == footprints.size and is_line_up(footprints, result) and is_tallied(result)
+  claim every one in result { is_from(footprints, one) }
+  claim every stroke in 0..footprints.size { times_waiting(result, stroke) == 1 }
+
+  List.filled_by(footprints.size, stroke => Waiting {
     stroke,
     footprint: footprints[stroke],
     outlines_left: footprints.count(
       other => is_outline_of(other.figure, footprints[stroke].figure)
     ),
   })
+}
 
-  var visits = List<Visit>(), pen = point(0, 0)
-  while not waiting.is_empty() {
-    invariant every other in waiting {
-      other.stroke < footprints.size and other.footprint.figure == footprints[other.stroke].figure
+// Removes a stroke that's ready, and tells its details that they needn't wait for it any more.
+fn take_out(edit waiting: List<Waiting>, at: Size, now: Size) -> Waiting {
+  proved require at < waiting.size and waiting[at].outlines_left == 0 and is_tallied(waiting)
+  claim identical(result, (old waiting)[at]) and waiting.size == old waiting.size - 1
+  claim is_tallied(waiting) and outlines_among(waiting, result.footprint.figure) == 0
+  claim every one in waiting {
+    any before in old waiting {
+      one.stroke == before.stroke and one.footprint.figure == before.footprint.figure
     }
-
-    invariant every stroke in 0..footprints.size {
-      visits.count(visit => visit.stroke == stroke) + waiting.count(other => other.stroke == stroke)
-        == 1
-    }
-
-    invariant every other in waiting {
-      other.outlines_left == outlines_among(waiting, other.footprint.figure)
-    }
-
-    invariant every visit in visits {
-      outlines_among(waiting, footprints[visit.stroke].figure) == 0
-    }
-
-    next = waiting.swap_remove(choose(waiting, pen, visits.is_empty()))
-    (start, end) = (next.footprint.start, next.footprint.end)
-    is_reversed = (end - pen).length_squared() < (start - pen).length_squared()
-    pen = if is_reversed { start } else { end }
-    visits.push(Visit { stroke: next.stroke, is_reversed })
-    release_details(edit waiting, next.footprint.figure, visits.size)
   }
 
-  visits
+  claim every stroke: Int {
+    times_waiting(waiting, stroke)
+      == times_waiting(old waiting, stroke) - Int(stroke == result.stroke)
+  }
+
+  claim every detail: Figure {
+    outlines_among(waiting, detail)
+      == outlines_among(old waiting, detail) - Int(is_outline_of(result.footprint.figure, detail))
+  }
+
+  next = waiting.swap_remove(at)
+  prove every detail: Figure {
+    outlines_among(waiting, detail)
+      == outlines_among(old waiting, detail) - Int(is_outline_of(next.footprint.figure, detail))
+  } by {
+    unfold outlines_among(waiting, detail)
+    unfold outlines_among(old waiting, detail)
+  }
+
+  prove every one in old waiting {
+    one.outlines_left == outlines_among(old waiting, one.footprint.figure)
+  } by {
+    unfold is_tallied(old waiting)
+  }
+
+  prove every one in waiting {
+    one.outlines_left == outlines_among(old waiting, one.footprint.figure)
+  }
+
+  release_details(edit waiting, next.footprint.figure, now)
+  prove every one in waiting {
+    one.outlines_left == outlines_among(waiting, one.footprint.figure)
+  }
+
+  next
 }
 
 fn choose(waiting: [Waiting], pen: Point, is_first: Bool) -> Size {
+  proved require any one in waiting { one.outlines_left == 0 }
+  claim never panics
   claim result < waiting.size and waiting[result].outlines_left == 0
+  claim every other in waiting {
+    if is_first and other.outlines_left == 0 {
+      other.footprint.figure.box.longer_side() <= waiting[result].footprint.figure.box.longer_side()
+    }
+  }
 
   var best: Size? = none, best_rank = (0, 0.0)
   for at, candidate in waiting {
+    invariant if best is some(found) {
+      found < at
+        and waiting[found].outlines_left == 0
+        and (not is_first or best_rank.0 == -waiting[found].footprint.figure.box.longer_side())
+    }
+
+    invariant every other in waiting[..at] {
+      if other.outlines_left == 0 {
+        best is not none
+          and (not is_first or best_rank.0 <= -other.footprint.figure.box.longer_side())
+      }
+    }
+
     if candidate.outlines_left != 0 { continue }
     footprint = candidate.footprint
     rank = (
@@ -219,7 +347,7 @@ fn choose(waiting: [Waiting], pen: Point, is_first: Bool) -> Size {
   best else panic("strokes never wait for each other in a ring")
 }
 
-fn release_details(edit waiting: [Waiting], outline: Figure, now: Int) {
+fn release_details(edit waiting: [Waiting], outline: Figure, now: Size) {
   proved require every other in waiting {
     if is_outline_of(outline, other.footprint.figure) { other.outlines_left != 0 }
   }
@@ -238,8 +366,7 @@ fn release_details(edit waiting: [Waiting], outline: Figure, now: Int) {
   }
 
   claim every stroke: Int {
-    waiting.count(other => other.stroke == stroke)
-      == (old waiting).count(other => other.stroke == stroke)
+    times_waiting(waiting, stroke) == times_waiting(old waiting, stroke)
   }
 
   for edit other in waiting {

@@ -1,3 +1,5 @@
+import random
+
 fn open(box: Rect) -> Figure { Figure { box, area: none } }
 
 // A stroke from the top left of a square to its bottom right.
@@ -100,4 +102,51 @@ test "strokes that all but fit in each other never wait in a ring" (
   })
 
   expect order_of(footprints).sorted() == List.filled_by(heap.size, stroke => stroke)
+}
+
+// The rules in NOTES.md, with nothing kept from one stroke to the next but the pen.
+fn arrange_slowly(footprints: [Footprint]) -> List<Visit> {
+  var visits = List<Visit>(), pen = point(0, 0)
+  for _ in footprints {
+    drawn = visits.map(visit => visit.stroke)
+    var offers = List<(Int, F64, Size, Bool)>()
+    for stroke, footprint in footprints {
+      outlines = List
+        .filled_by(footprints.size, other => other)
+        .filter(other => is_outline_of(footprints[other].figure, footprint.figure))
+      if drawn.has(stroke) or not outlines.all(outline => drawn.has(outline)) { continue }
+
+      box = footprint.figure.box
+      urgency = if drawn.is_empty() {
+        Int(max(box.right - box.left, box.bottom - box.top))
+      } else {
+        drawn.find_last_where(other => outlines.has(other)) else -1
+      }
+
+      offers.push((-urgency, geometry.distance(pen, footprint.start), stroke, false))
+      offers.push((-urgency, geometry.distance(pen, footprint.end), stroke, true))
+    }
+
+    (_, _, stroke, is_reversed) = offers.min_by(offer => offer) else panic("none is ready")
+    pen = if is_reversed { footprints[stroke].start } else { footprints[stroke].end }
+    visits.push(Visit { stroke, is_reversed })
+  }
+
+  visits
+}
+
+test "the order agrees with a slow reading of the rules" (seed: u64, count: u8) {
+  var rng = random.new(seed)
+  footprints = List.filled_by(count % 20, _ => {
+    plain = square(i32(rng.below(600)), i32(rng.below(600)), i32(rng.below(20).pow(2)))
+
+    // The ends are moved a little, since the rules don't say how to settle a tie in distance.
+    Footprint {
+      ..plain,
+      start: plain.start + point(rng.float(), rng.float()),
+      end: plain.end + point(rng.float(), rng.float()),
+    }
+  })
+
+  expect arrange(footprints) == arrange_slowly(footprints)
 }
