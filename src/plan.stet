@@ -28,7 +28,7 @@ pub fn Plan.last_lift(self) -> Slot { @slots[2 * @strokes.size] }
 // `gap` is how far apart two ends may be and still touch, in page units.
 pub fn make(take page: Page, gap: F64, frames: u32) -> Plan {
   // Every piece is drawn exactly once.
-  claim result.page.pieces.size == page.pieces.size
+  claim identical(result.page, page)
   claim every piece in 0..page.pieces.size { strokes.times_drawn(result.strokes, piece) == 1 }
 
   // Stroke times and pen lifts add up to the requested number of frames.
@@ -38,14 +38,36 @@ pub fn make(take page: Page, gap: F64, frames: u32) -> Plan {
     every slot in result.slots { slot.frames >= 1 }
   }
 
+  // The last frame shows the finished drawing.
+  claim if frames > 0 { result.last_lift().frames >= 1 }
+
+  // Each stroke has its own pace, and each move's frames are in proportion to its unhurried time.
+  claim result.paces.size == result.strokes.size and every at, stroke in result.strokes {
+    result.paces[at] == pace.along(geometry.flatten(stroke.spans(page.pieces)))
+  }
+
+  claim timeline.is_in_proportion(
+    result.slots,
+    frames,
+    move_times(page.pieces, result.strokes, result.paces),
+  )
+
   partners = joins.join(page.pieces, gap)
   ordered = strokes.follow(partners, starts_in_order(page.pieces, partners))
   paces = ordered.map(stroke => pace.along(geometry.flatten(stroke.spans(page.pieces))))
-  times: List<Time> = List.filled_by(2 * ordered.size + 1, move => {
-    if move % 2 == 1 { paces[move / 2].time() } else { lift_time(page.pieces, ordered, move / 2) }
-  })
+  slots = timeline.share(frames, move_times(page.pieces, ordered, paces))
+  Plan { page, strokes: ordered, paces, slots }
+}
 
-  Plan { page, strokes: ordered, paces, slots: timeline.share(frames, times) }
+// How long each lift and each stroke would take unhurried, in the order of a plan's slots.
+fn move_times(pieces: [Piece], ordered: [Stroke], paces: [Pace]) -> List<Time> {
+  require paces.size == ordered.size
+  claim result.size == 2 * ordered.size + 1
+  claim every at, one in paces { result[2 * at + 1] == one.step_times.sum() }
+
+  List.filled_by(2 * ordered.size + 1, move => {
+    if move % 2 == 1 { paces[move / 2].time() } else { lift_time(pieces, ordered, move / 2) }
+  })
 }
 
 fn lift_time(pieces: [Piece], ordered: [Stroke], next: Size) -> Time {

@@ -13,12 +13,31 @@ pub spec fn is_back_to_back(slots: [Slot]) -> Bool {
   }
 }
 
+// Whether each move is less than a frame from its due. That's one frame if there are enough to go
+// round, and a share of the rest that's in proportion to its time.
+pub spec fn is_in_proportion(slots: [Slot], frames: Int, times: [Int]) -> Bool {
+  least = if frames >= times.size { 1 } else { 0 }
+  spare = frames - least * times.size
+  slots.size == times.size and every at, slot in slots {
+    ((slot.frames - least) * times.sum() - spare * times[at]).abs() < times.sum()
+  }
+}
+
 // Gives each move one frame, if there are enough, and shares the rest by the time that each would
 // take unhurried. Rounding the running total, and not each share, keeps errors from adding up.
 pub fn share(frames: u32, times: [Time]) -> List<Slot> {
   require times.size > 0
   claim result.size == times.size and is_back_to_back(result)
   claim result.sum(slot => slot.frames) == frames
+  claim is_in_proportion(result, frames, times)
+
+  // However few frames there are, the last one shows the finished drawing.
+  claim if frames > 0 { result[result.size - 1].frames >= 1 }
+
+  // Rounding never gives a move more than one frame over a move that takes as long, or longer.
+  claim every short in 0..times.size, long in 0..times.size {
+    if times[short] <= times[long] { result[short].frames <= result[long].frames + 1 }
+  }
 
   // No move is skipped while there are frames to go round.
   claim if frames >= times.size {
@@ -35,6 +54,11 @@ pub fn share(frames: u32, times: [Time]) -> List<Slot> {
     invariant first == slots.sum(slot => slot.frames)
     invariant first == if at == 0 { 0 } else { slots[at - 1].first + slots[at - 1].frames }
     invariant every slot in slots { slot.frames >= least }
+    invariant every done, slot in slots {
+      ((slot.frames - least) * total - spare * times[done]).abs() < total
+    }
+
+    invariant if at == times.size and frames > 0 { slots[at - 1].frames >= 1 }
 
     elapsed += time
     end = least * (at + 1) + Int(i128(spare) * elapsed / total)
@@ -42,5 +66,27 @@ pub fn share(frames: u32, times: [Time]) -> List<Slot> {
     first = end
   }
 
+  prove every short in 0..times.size, long in 0..times.size {
+    if times[short] <= times[long] { slots[short].frames <= slots[long].frames + 1 }
+  } by {
+    keeps_order(
+      spare,
+      total,
+      times[short],
+      times[long],
+      slots[short].frames - least,
+      slots[long].frames - least,
+    )
+  }
+
   slots
+}
+
+proof fn keeps_order(spare: Int, total: Int, short: Int, long: Int, fewer: Int, more: Int) {
+  require spare >= 0, short <= long
+  require (fewer * total - spare * short).abs() < total, (more * total - spare * long).abs() < total
+  claim fewer <= more + 1
+
+  prove spare * short <= spare * long
+  prove (fewer - more - 2) * total < 0
 }
