@@ -42,12 +42,12 @@ fn awkwardness(a: End, b: End) -> (Int, Int, Int) {
   (turn(a, b), (Int(a.curl) + Int(b.curl)).abs(), squared_distance(a.spot, b.spot))
 }
 
-spec fn can_join(ends: [End], a: Int, b: Int) -> Bool {
+pub spec fn can_join(ends: [End], a: Int, b: Int) -> Bool {
   0 <= a < ends.size and 0 <= b < ends.size and a != b and touches(ends[a], ends[b])
 }
 
 // Whether joins go both ways, and only between ends that touch.
-spec fn is_pairing(ends: [End], partners: [Size?]) -> Bool {
+pub spec fn is_pairing(ends: [End], partners: [Size?]) -> Bool {
   partners.size == ends.size and every a in 0..ends.size {
     if partners[a] is some(b) { can_join(ends, a, b) and partners[b] == a }
   }
@@ -63,6 +63,16 @@ spec fn did_as_well(ends: [End], partners: [Size?], a: Int, b: Int) -> Bool {
     and turn(ends[a], ends[partner]) <= turn(ends[a], ends[b])
 }
 
+// Whether a pair is only passed over if one of its ends was used for one that's at least as
+// straight.
+pub spec fn is_straightest_first(ends: [End], partners: [Size?]) -> Bool {
+  every a in 0..ends.size, b in 0..ends.size {
+    if can_join(ends, a, b) {
+      did_as_well(ends, partners, a, b) or did_as_well(ends, partners, b, a)
+    }
+  }
+}
+
 // Returns each end's partner, or none if a stroke stops there.
 //
 // Sorting every pair would take memory for n² of them at the center of a sunburst. So this follows
@@ -70,13 +80,7 @@ spec fn did_as_well(ends: [End], partners: [Size?], a: Int, b: Int) -> Bool {
 // that the sort would have joined too.
 pub fn pair_ends(ends: [End]) -> List<Size?> {
   claim is_pairing(ends, result)
-
-  // A pair is only passed over if one of its ends was used for a pair that's at least as straight.
-  claim every a in 0..ends.size, b in 0..ends.size {
-    if can_join(ends, a, b) {
-      did_as_well(ends, result, a, b) or did_as_well(ends, result, b, a)
-    }
-  }
+  claim is_straightest_first(ends, result)
 
   // The pen never has to lift between two loose ends that touch.
   claim every a in 0..ends.size, b in 0..ends.size {

@@ -1,6 +1,8 @@
 // Finds where the pieces on a page touch, and joins their ends.
 //
 // Ends are numbered: piece n starts at end 2n, and finishes at end 2n + 1.
+part proofs/joins
+
 import graph
 import ./crossing { Coordinate, End, Spot, full_turn, max_coordinate }
 import ./design { Piece }
@@ -14,46 +16,123 @@ const steps_per_page_unit = 1000.0
 // Two ends at the same point may be rounded to neighboring spots.
 const least_reach = 2
 
-// Returns the partner of each end, or none if it's loose. Ends can be joined if they're no more
-// than `gap` page units apart.
-pub fn join(pieces: [Piece], gap: F64) -> List<Size?> {
-  claim result.size == 2 * pieces.size
+// Whether these are two different ends, each within the other's reach.
+pub spec fn can_join(ends: [End?], a: Int, b: Int) -> Bool {
+  0 <= a < ends.size
+    and 0 <= b < ends.size
+    and a != b
+    and ends[a] is some(one)
+    and ends[b] is some(other)
+    and crossing.touches(one, other)
+}
 
-  numbered = find_ends(pieces, gap)
-  ends = numbered.map(((_, end)) => end)
-  var partners: List<Size?> = List.filled(2 * pieces.size, none)
-  for members in find_crossings(ends, to_reach(gap)) {
-    for at, partner in crossing.pair_ends(members.map(member => ends[member])) {
-      if partner is some(other) {
-        partners[numbered[members[at]].0] = numbered[members[other]].0
-      }
+// Whether `a` was given a partner at least as straight as `b` would have been.
+spec fn did_as_well(ends: [End?], partners: [Size?], a: Int, b: Int) -> Bool {
+  0 <= a < ends.size
+    and a < partners.size
+    and 0 <= b < ends.size
+    and partners[a] is some(partner)
+    and partner < ends.size
+    and ends[a] is some(end)
+    and ends[partner] is some(chosen)
+    and ends[b] is some(passed_over)
+    and crossing.turn(end, chosen) <= crossing.turn(end, passed_over)
+}
+
+// Whether joins go both ways, and only between ends that touch.
+pub spec fn is_pairing(ends: [End?], partners: [Size?]) -> Bool {
+  partners.size == ends.size and every a in 0..ends.size {
+    if partners[a] is some(b) { can_join(ends, a, b) and partners[b] == a }
+  }
+}
+
+// Whether a pair that touches is only passed over for one that's at least as straight.
+pub spec fn is_straightest_first(ends: [End?], partners: [Size?]) -> Bool {
+  every a in 0..ends.size, b in 0..ends.size {
+    if can_join(ends, a, b) {
+      did_as_well(ends, partners, a, b) or did_as_well(ends, partners, b, a)
     }
   }
+}
 
+// Returns the partner of each end, or none if it's loose.
+pub fn join(ends: [End?]) -> List<Size?> {
+  claim is_pairing(ends, result) and is_straightest_first(ends, result)
+
+  var partners: List<Size?> = List.filled(ends.size, none)
+  crossings = find_crossings(ends)
+  for done, members in crossings {
+    invariant partners.size == ends.size
+    invariant every a in 0..ends.size {
+      if ends[a] is none or any earlier in crossings[..done] { earlier.has(a) } {
+        is_settled(ends, partners, a)
+      }
+    }
+
+    join_crossing(ends, members, edit partners)
+  }
+
+  proof all_settled(ends, partners)
   partners
 }
 
-// Returns each end with its number. A dot has no direction to continue in, so it has no ends.
-fn find_ends(pieces: [Piece], gap: F64) -> List<(Size, End)> {
-  var ends = List<(Size, End)>()
-  for index, piece in pieces {
+fn join_crossing(ends: [End?], members: [Size], edit partners: [Size?]) {
+  proved require partners.size == ends.size and is_crossing(ends, members)
+  claim partners.size == ends.size
+  claim every a in 0..ends.size {
+    if members.has(a) or is_settled(ends, old partners, a) { is_settled(ends, partners, a) }
+  }
+
+  here = members.map(member => ends[member] else panic("a dot isn't in a crossing"))
+  pairs = crossing.pair_ends(here)
+  for at, member in members {
+    invariant partners.size == ends.size and is_copied(members[..at], members, pairs, partners)
+    invariant every a in 0..ends.size { members.has(a) or partners[a] == (old partners)[a] }
+
+    partners[member] = if pairs[at] is some(other) { members[other] } else { none }
+  }
+
+  prove every at in 0..members.size { is_settled(ends, partners, members[at]) } by {
+    member_is_settled(ends, members, here, pairs, partners, at)
+  }
+
+  prove every a in 0..ends.size {
+    if not members.has(a) and is_settled(ends, old partners, a) { is_settled(ends, partners, a) }
+  } by {
+    stays_settled(ends, members, old partners, partners, a)
+  }
+}
+
+// Returns the two ends of each piece, which can touch others that are no more than `gap` page units
+// away. A dot has no direction to continue in, so its ends are none.
+pub fn find_ends(pieces: [Piece], gap: F64) -> List<End?> {
+  claim result.size == 2 * pieces.size
+
+  var ends = List<End?>()
+  for piece in pieces {
     length = geometry.polyline_length(geometry.flatten(piece.spans))
-    if length * steps_per_page_unit < 1 { continue }
+    if length * steps_per_page_unit < 1 {
+      ends.grow_by(2, none)
+      continue
+    }
+
     reach = to_reach(min(gap, length / 2))
-    ends.push((2 * index, end_of(piece.spans[0], reach)))
-    ends.push((2 * index + 1, end_of(piece.spans[piece.spans.size - 1].reversed(), reach)))
+    ends.push(end_of(piece.spans[0], reach))
+    ends.push(end_of(piece.spans[piece.spans.size - 1].reversed(), reach))
   }
 
   // Ends on one spot share the shortest reach there. Otherwise a traced line could jump over one
   // of its own tiny pieces, and leave that for a stroke of its own.
   var shortest = Map<Spot, Coordinate>()
-  for (_, end) in ends {
+  for maybe in ends {
+    end = maybe else continue
     edit reach = shortest.get_or_insert(end.spot, end.reach)
     reach = min(reach, end.reach)
   }
 
-  ends.map(((number, end)) => {
-    (number, End { ..end, reach: shortest.get(end.spot) else panic("every spot was listed") })
+  ends.map(maybe => {
+    end = try maybe
+    End { ..end, reach: shortest.get(end.spot) else panic("every spot was listed") }
   })
 }
 
@@ -86,34 +165,157 @@ fn curl_at_start(span: Span, outward: Point) -> i16 {
   i16((curvature * 10_000).round().to_int_clamped(-30_000, 30_000))
 }
 
-// Groups the ends, by their positions in the list, so that any two that touch are in one group.
-fn find_crossings(ends: [End], longest_reach: Coordinate) -> List<List<Size>> {
-  require longest_reach > 0
+// Groups the ends, so that any two that touch are in one group.
+fn find_crossings(ends: [End?]) -> List<List<Size>> {
+  claim every members in result { is_crossing(ends, members) }
+  claim every a in 0..ends.size {
+    ends[a] is none or any members in result { members.has(a) }
+  }
 
-  var groups = graph.UnionFind.new()
-  var first_on_spot = Map<Spot, Size>()
-  var cells = Map<(Int, Int), List<Size>>()
-  for index, end in ends {
-    if first_on_spot.get(end.spot) is some(first) {
-      _ = groups.union(first, index)
-      continue
-    }
-
-    first_on_spot[end.spot] = index
-    (column, row) = (end.spot.x / longest_reach, end.spot.y / longest_reach)
-    for near_column in column - 1..=column + 1 {
-      for near_row in row - 1..=row + 1 {
-        neighbors = cells.get((near_column, near_row)) else continue
-        for other in neighbors {
-          if crossing.touches(end, ends[other]) { _ = groups.union(other, index) }
-        }
+  labels = link_ends(ends).labels(ends.size)
+  var by_label = Map<Size, List<Size>>()
+  for index, label in labels {
+    invariant every name, members in by_label {
+      is_rising(members) and every member in members {
+        member < index and labels[member] == name and ends[member] is not none
       }
     }
 
-    cells.get_or_insert((column, row), []).push(index)
+    invariant every a in 0..index {
+      ends[a] is none or (by_label.get(labels[a]) is some(members) and members.has(a))
+    }
+
+    if ends[index] is not none { by_label.get_or_insert(label, []).push(index) }
   }
 
-  var members = Map<Size, List<Size>>()
-  for index, label in groups.labels(ends.size) { members.get_or_insert(label, []).push(index) }
-  members.values()
+  by_label.values()
+}
+
+// The ends that have been seen, in square cells that are at least as wide as any end can reach.
+type Cells = Map<(Int, Int), List<Size>>
+
+fn link_ends(ends: [End?]) -> graph.UnionFind {
+  claim links_all(ends, result, ends.size)
+
+  width = cell_width(ends)
+  var groups = graph.UnionFind.new(), cells = Cells()
+
+  // An end can stand in for others that have its spot and reach, as at the center of a sunburst.
+  var first_on_spot = Map<(Spot, Coordinate), Size>()
+  for index, maybe in ends {
+    invariant links_all(ends, groups, index)
+    invariant every key, first in first_on_spot {
+      first < index
+        and ends[first] is some(end)
+        and (end.spot, end.reach) == key
+        and is_filed(cells, width, end.spot, first)
+    }
+
+    invariant every a in 0..index {
+      if ends[a] is some(end) { first_on_spot.has((end.spot, end.reach)) }
+    }
+
+    end = maybe else continue
+    if first_on_spot.get((end.spot, end.reach)) is some(first) {
+      link(edit groups, first, index)
+      continue
+    }
+
+    link_neighbors(ends, cells, width, index, edit groups)
+    first_on_spot[(end.spot, end.reach)] = index
+    cells.get_or_insert((end.spot.x / width, end.spot.y / width), []).push(index)
+  }
+
+  groups
+}
+
+fn cell_width(ends: [End?]) -> Int {
+  claim result > 0 and every maybe in ends {
+    if maybe is some(end) { end.reach <= result }
+  }
+
+  var width = 1
+  for maybe in ends {
+    if maybe is some(end) { width = max(width, end.reach) }
+  }
+
+  width
+}
+
+fn link_neighbors(
+  ends: [End?],
+  cells: Cells,
+  width: Int,
+  index: Size,
+  edit groups: graph.UnionFind,
+) {
+  require width > 0
+  claim keeps_links(old groups, groups)
+  claim every other in 0..ends.size {
+    if can_join(ends, index, other)
+        and ends[other] is some(near)
+        and near.reach <= width
+        and is_filed(cells, width, near.spot, other) {
+      is_linked(groups, index, other)
+    }
+  }
+
+  end = ends[index] else panic("a dot has no neighbors")
+  (column, row) = (end.spot.x / width, end.spot.y / width)
+  for near_column in column - 1..column + 2 {
+    invariant keeps_links(old groups, groups)
+    invariant every x in column - 1..near_column, y in row - 1..row + 2 {
+      links_cell(ends, cells, x, y, index, groups)
+    }
+
+    for near_row in row - 1..row + 2 {
+      invariant keeps_links(old groups, groups)
+      invariant every x in column - 1..near_column, y in row - 1..row + 2 {
+        links_cell(ends, cells, x, y, index, groups)
+      }
+
+      invariant every y in row - 1..near_row {
+        links_cell(ends, cells, near_column, y, index, groups)
+      }
+
+      neighbors = cells.get((near_column, near_row)) else continue
+      link_touching(ends, neighbors, index, end, edit groups)
+    }
+  }
+
+  prove every other in 0..ends.size {
+    if can_join(ends, index, other) and ends[other] is some(near) and near.reach <= width {
+      links_cell(ends, cells, near.spot.x / width, near.spot.y / width, index, groups)
+    }
+  } by {
+    if ends[other] is some(near) {
+      is_in_next_cell(end.spot.x, near.spot.x, near.reach, width)
+      is_in_next_cell(end.spot.y, near.spot.y, near.reach, width)
+    }
+  }
+}
+
+fn link_touching(
+  ends: [End?],
+  neighbors: [Size],
+  index: Size,
+  end: End,
+  edit groups: graph.UnionFind,
+) {
+  claim keeps_links(old groups, groups)
+  claim every other in neighbors {
+    if other < ends.size and ends[other] is some(near) and crossing.touches(end, near) {
+      is_linked(groups, index, other)
+    }
+  }
+
+  for other in neighbors {
+    if ends[other] is some(near) and crossing.touches(end, near) { link(edit groups, other, index) }
+  }
+}
+
+fn link(edit groups: graph.UnionFind, a: Size, b: Size) {
+  claim keeps_links(old groups, groups) and is_linked(groups, a, b)
+
+  _ = groups.union(a, b)
 }

@@ -1,7 +1,9 @@
 import random
 
 // Leaves the pieces in the order given, with their own coordinates as page units.
-fn join_text(text: Str, gap: F64 = default_gap) -> List<Size?> { join(design.parse(text), gap) }
+fn join_text(text: Str, gap: F64 = default_gap) -> List<Size?> {
+  join(find_ends(design.parse(text), gap))
+}
 
 test "ends are joined across a gap, but not across a wider one" {
   design = "line 100,100 200,100\nline 300,100 203,100"
@@ -39,11 +41,12 @@ test "splitting the page into crossings gives the same joins as one search of it
     .join("\n")
 
   pieces = design.parse(text)
-  numbered = find_ends(pieces, default_gap)
+  ends = find_ends(pieces, default_gap)
+  numbered = List.filled_by(ends.size, end => end).filter_map(number => (number, try ends[number]))
   var expected: List<Size?> = List.filled(2 * pieces.size, none)
   for at, partner in crossing.pair_ends(numbered.map(((_, end)) => end)) {
     if partner is some(other) { expected[numbered[at].0] = numbered[other].0 }
   }
 
-  expect join(pieces, default_gap) == expected
+  expect join(ends) == expected
 }

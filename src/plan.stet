@@ -52,7 +52,7 @@ pub fn make(take page: Page, gap: F64, frames: u32) -> Plan {
     move_times(page.pieces, result.strokes, result.paces),
   )
 
-  partners = joins.join(page.pieces, gap)
+  partners = joins.join(joins.find_ends(page.pieces, gap))
   ordered = strokes.follow(partners, starts_in_order(page.pieces, partners))
   paces = ordered.map(stroke => pace.along(geometry.flatten(stroke.spans(page.pieces))))
   slots = timeline.share(frames, move_times(page.pieces, ordered, paces))
