@@ -1,8 +1,10 @@
 // Puts the steps together: which strokes there are, in what order, and in which frames.
+part proofs/plan
+
 import ./design { Piece }
 import ./geometry { Bounds, Point }
 import ./joins
-import ./order { Figure, Footprint, Rect }
+import ./order { Figure, Footprint, Rect, Visit }
 import ./pace { Pace, Time }
 import ./page { Page }
 import ./strokes { Stroke }
@@ -31,6 +33,12 @@ pub fn make(take page: Page, gap: F64, frames: u32) -> Plan {
   claim identical(result.page, page)
   claim every piece in 0..page.pieces.size { strokes.times_drawn(result.strokes, piece) == 1 }
 
+  // Pieces that touch are joined, the straightest pair first, and the pen never lifts at a join.
+  spec ends = joins.find_ends((old page).pieces, gap)
+  spec joined = joins.join(ends)
+  claim joins.is_pairing(ends, joined) and joins.is_straightest_first(ends, joined)
+  claim every stroke in result.strokes { stroke.is_whole(joined) }
+
   // Stroke times and pen lifts add up to the requested number of frames.
   claim result.slots.size == 2 * result.strokes.size + 1 and timeline.is_back_to_back(result.slots)
   claim result.slots.sum(slot => slot.frames) == frames
@@ -53,7 +61,7 @@ pub fn make(take page: Page, gap: F64, frames: u32) -> Plan {
   )
 
   partners = joins.join(joins.find_ends(page.pieces, gap))
-  ordered = strokes.follow(partners, starts_in_order(page.pieces, partners))
+  ordered = strokes_in_order(page.pieces, partners)
   paces = ordered.map(stroke => pace.along(geometry.flatten(stroke.spans(page.pieces))))
   slots = timeline.share(frames, move_times(page.pieces, ordered, paces))
   Plan { page, strokes: ordered, paces, slots }
@@ -79,46 +87,73 @@ fn lift_time(pieces: [Piece], ordered: [Stroke], next: Size) -> Time {
   )
 }
 
-// Returns the end at which each stroke starts, in the order in which they're drawn.
-fn starts_in_order(pieces: [Piece], partners: [Size?]) -> List<Size> {
-  var footprints = List<Footprint>(), choices = List<(Size, Size)>()
-  for stroke in strokes.find(partners) {
-    polyline = geometry.flatten(stroke.spans(pieces))
-    is_open = partners[stroke.first_end()] is none
-    (start, end) = if is_open {
-      (stroke.first_end(), stroke.last_end())
-    } else {
-      only = loop_start(pieces, partners, stroke, geometry.is_clockwise(polyline))
-      (only, only)
-    }
+// Returns the strokes in the order and the direction in which they're drawn.
+fn strokes_in_order(pieces: [Piece], partners: [Size?]) -> List<Stroke> {
+  proved require strokes.is_two_way(partners)
+  claim every piece in 0..partners.size / 2 { strokes.times_drawn(result, piece) == 1 }
+  claim every stroke in result { stroke.is_whole(partners) }
 
-    choices.push((start, end))
-    footprints.push(Footprint {
-      figure: Figure {
-        box: box_around(polyline),
-        area: if is_open { none } else { area_inside(polyline) },
-      },
-      start: position(pieces, start),
-      end: position(pieces, end),
-    })
+  var found = strokes.find(partners)
+  for at in 0..found.size {
+    invariant every stroke in found { stroke.is_whole(partners) }
+    invariant every piece in 0..partners.size / 2 { strokes.times_drawn(found, piece) == 1 }
+
+    if found[at].is_loop(partners) { found[at] = start_loop(pieces, partners, found[at]) }
   }
 
-  order.arrange(footprints).map(visit => {
-    (start, end) = choices[visit.stroke]
-    if visit.is_reversed { end } else { start }
+  visits = order.arrange(found.map(stroke => footprint_of(pieces, partners, stroke)))
+  ordered = visits.map(visit => {
+    stroke = found[visit.stroke]
+    if visit.is_reversed { stroke.reversed() } else { stroke }
   })
+
+  prove every at, stroke in ordered { stroke.is_whole(partners) } by {
+    if visits[at].is_reversed {
+      strokes.reversed_is_whole(found[visits[at].stroke], stroke, partners)
+    }
+  }
+
+  prove every at, stroke in ordered { stroke.has_pieces_of(found[visits[at].stroke]) }
+  prove every piece in 0..partners.size / 2 { strokes.times_drawn(ordered, piece) == 1 } by {
+    draws_as_often(found, visits, ordered, piece)
+  }
+
+  ordered
+}
+
+fn footprint_of(pieces: [Piece], partners: [Size?], stroke: Stroke) -> Footprint {
+  polyline = geometry.flatten(stroke.spans(pieces))
+  is_loop = stroke.is_loop(partners)
+  start = position(pieces, stroke.first_end())
+  Footprint {
+    figure: Figure {
+      box: box_around(polyline),
+      area: if is_loop { area_inside(polyline) } else { none },
+    },
+    start,
+    end: if is_loop { start } else { position(pieces, stroke.last_end()) },
+  }
 }
 
 // A hand starts a closed shape near its top, at a corner if it has one, and goes counterclockwise.
-fn loop_start(pieces: [Piece], partners: [Size?], stroke: Stroke, is_clockwise: Bool) -> Size {
-  joints =
-    stroke.entries.map(entry => (entry, partners[entry] else panic("a loop has no loose end")))
-  (onward, backward) = joints.min_by(((entry, partner)) => {
+fn start_loop(pieces: [Piece], partners: [Size?], stroke: Stroke) -> Stroke {
+  proved require strokes.is_two_way(partners)
+    and stroke.is_whole(partners)
+    and stroke.is_loop(partners)
+  claim result.is_whole(partners) and result.has_pieces_of(stroke)
+
+  best = stroke.entries.find_min_by(entry => {
     at = position(pieces, entry)
+    partner = partners[entry] else panic("a loop has no loose end")
     (not is_corner(pieces, entry, partner), at.y.round(), at.x)
   }) else panic("a stroke has a piece")
 
-  if is_clockwise { backward } else { onward }
+  onward = stroke.rotated(best)
+  proof strokes.rotated_is_whole(stroke, best, onward, partners)
+  if not geometry.is_clockwise(geometry.flatten(stroke.spans(pieces))) { return onward }
+  backward = onward.reversed()
+  proof strokes.reversed_is_whole(onward, backward, partners)
+  backward
 }
 
 fn is_corner(pieces: [Piece], end: Size, partner: Size) -> Bool {

@@ -7,7 +7,9 @@ test "a stroke runs from one loose end to the other, and a loop goes round once"
   // Pieces 1, 0 and 2 make a chain, and pieces 3 and 4 a loop.
   partners: List<Size?> = [3, 5, none, 0, none, 1, 9, 8, 7, 6]
   expect entries_of(find(partners)) == [[2, 0, 5], [6, 8]]
-  expect entries_of(follow(partners, [9, 4])) == [[9, 7], [4, 1, 3]]
+  expect entries_of([find(partners)[1].reversed(), find(partners)[0].reversed()])
+    == [[9, 7], [4, 1, 3]]
+  expect find(partners)[1].rotated(1).entries == [8, 6]
 }
 
 test "a piece that's entered at its finish is drawn backward" {
