@@ -39,6 +39,14 @@ pub fn make(take page: Page, gap: F64, frames: u32) -> Plan {
   claim joins.is_pairing(ends, joined) and joins.is_straightest_first(ends, joined)
   claim every stroke in result.strokes { stroke.is_whole(joined) }
 
+  // No detail is drawn before its outline.
+  claim every later in 0..result.strokes.size, earlier in 0..later {
+    if figure_of(page.pieces, joined, result.strokes[later]) returns second
+        and figure_of(page.pieces, joined, result.strokes[earlier]) returns first {
+      not order.is_outline_of(second, first)
+    }
+  }
+
   // Stroke times and pen lifts add up to the requested number of frames.
   claim result.slots.size == 2 * result.strokes.size + 1 and timeline.is_back_to_back(result.slots)
   claim result.slots.sum(slot => slot.frames) == frames
@@ -92,6 +100,12 @@ fn strokes_in_order(pieces: [Piece], partners: [Size?]) -> List<Stroke> {
   proved require strokes.is_two_way(partners)
   claim every piece in 0..partners.size / 2 { strokes.times_drawn(result, piece) == 1 }
   claim every stroke in result { stroke.is_whole(partners) }
+  claim every later in 0..result.size, earlier in 0..later {
+    if figure_of(pieces, partners, result[later]) returns second
+        and figure_of(pieces, partners, result[earlier]) returns first {
+      not order.is_outline_of(second, first)
+    }
+  }
 
   var found = strokes.find(partners)
   for at in 0..found.size {
@@ -101,7 +115,8 @@ fn strokes_in_order(pieces: [Piece], partners: [Size?]) -> List<Stroke> {
     if found[at].is_loop(partners) { found[at] = start_loop(pieces, partners, found[at]) }
   }
 
-  visits = order.arrange(found.map(stroke => footprint_of(pieces, partners, stroke)))
+  footprints = found.map(stroke => footprint_of(pieces, partners, stroke))
+  visits = order.arrange(footprints)
   ordered = visits.map(visit => {
     stroke = found[visit.stroke]
     if visit.is_reversed { stroke.reversed() } else { stroke }
@@ -118,21 +133,37 @@ fn strokes_in_order(pieces: [Piece], partners: [Size?]) -> List<Stroke> {
     draws_as_often(found, visits, ordered, piece)
   }
 
+  prove every at, stroke in ordered {
+    if figure_of(pieces, partners, stroke) returns figure {
+      figure == footprints[visits[at].stroke].figure
+    }
+  } by {
+    if visits[at].is_reversed {
+      reversed_keeps_figure(pieces, partners, found[visits[at].stroke], stroke)
+    }
+  }
+
   ordered
 }
 
 fn footprint_of(pieces: [Piece], partners: [Size?], stroke: Stroke) -> Footprint {
-  polyline = geometry.flatten(stroke.spans(pieces))
-  is_loop = stroke.is_loop(partners)
   start = position(pieces, stroke.first_end())
   Footprint {
-    figure: Figure {
-      box: box_around(polyline),
-      area: if is_loop { area_inside(polyline) } else { none },
-    },
+    figure: figure_of(pieces, partners, stroke),
     start,
-    end: if is_loop { start } else { position(pieces, stroke.last_end()) },
+    end: if stroke.is_loop(partners) { start } else { position(pieces, stroke.last_end()) },
   }
+}
+
+// A stroke is always measured in the same direction, so that turning it round can't change how its
+// box or its area is rounded.
+fn figure_of(pieces: [Piece], partners: [Size?], stroke: Stroke) -> Figure {
+  measure(pieces, stroke.in_standard_direction(), stroke.is_loop(partners))
+}
+
+fn measure(pieces: [Piece], stroke: Stroke, is_loop: Bool) -> Figure {
+  polyline = geometry.flatten(stroke.spans(pieces))
+  Figure { box: box_around(polyline), area: if is_loop { area_inside(polyline) } else { none } }
 }
 
 // A hand starts a closed shape near its top, at a corner if it has one, and goes counterclockwise.

@@ -176,3 +176,25 @@ test "of two equal areas, the nearer is first, even if they're halfway between t
 
   expect strokes == [[3, 2, 1], [6, 4, 5], [7], [8]]
 }
+
+test "a stroke's box and area are measured as they are on the grid" (tour: Tour) {
+  plan = plan_for(tour.shapes().map(shape => write(shape, false)).join("\n"))
+  partners = joins.join(joins.find_ends(plan.page.pieces, joins.default_gap))
+  on_page = [i32(10_000), 43_333, 76_667, 110_000]
+  for stroke in plan.strokes {
+    points = geometry.flatten(stroke.spans(plan.page.pieces))
+    cells: List<(Int, Int)> = points.map(at => (to_grid(at.x), to_grid(at.y)))
+    (xs, ys) = (cells.map(cell => cell.0).sorted(), cells.map(cell => cell.1).sorted())
+    figure = figure_of(plan.page.pieces, partners, each(stroke, stroke.reversed()))
+    expect figure.box == Rect {
+      left: on_page[xs[0]],
+      top: on_page[ys[0]],
+      right: on_page[xs[xs.size - 1]],
+      bottom: on_page[ys[ys.size - 1]],
+    }
+
+    // The grid has 18 half cells, in a square of 100,000 steps a side. A dot isn't a loop.
+    is_loop = fullness(cells) >= 0 and cells.any(cell => cell != cells[0])
+    expect figure.area == if is_loop { (fullness(cells) * 10_000_000_000 + 9) / 18 } else { none }
+  }
+}

@@ -15,6 +15,9 @@ pub fn opposite(end: Size) -> Size {
   if end % 2 == 0 { end + 1 } else { end - 1 }
 }
 
+// Where the pen leaves a piece that it enters at this end.
+spec fn exit_for(entry: Int) -> Int { entry / 2 * 2 + 1 - entry % 2 }
+
 pub spec fn times_drawn(strokes: [Stroke], piece: Int) -> Int {
   strokes.sum(stroke => stroke.entries.count(end => end / 2 == piece))
 }
@@ -31,7 +34,7 @@ pub spec fn is_two_way(partners: [Size?]) -> Bool {
 // Whether the pen only passes from one piece to the next where they're joined.
 spec fn follows_joins(entries: [Size], partners: [Size?]) -> Bool {
   (every entry in entries { entry < partners.size }) and every at in 1..entries.size {
-    opposite(entries[at - 1]) < partners.size and partners[opposite(entries[at - 1])] == entries[at]
+    exit_for(entries[at - 1]) < partners.size and partners[exit_for(entries[at - 1])] == entries[at]
   }
 }
 
@@ -39,7 +42,7 @@ spec fn follows_joins(entries: [Size], partners: [Size?]) -> Bool {
 // start.
 pub spec fn Stroke.is_whole(self, partners: [Size?]) -> Bool {
   if @entries.size == 0 or not follows_joins(@entries, partners) { return false }
-  (start, exit) = (@entries[0], opposite(@entries[@entries.size - 1]))
+  (start, exit) = (@entries[0], exit_for(@entries[@entries.size - 1]))
   exit < partners.size
     and (partners[exit] == start or (partners[start] is none and partners[exit] is none))
 }
@@ -114,7 +117,7 @@ fn follow(partners: [Size?], start: Size, edit is_drawn: List<Bool>) -> Stroke {
     invariant marks_exactly(entries, old is_drawn, is_drawn)
     invariant entries.size > 0
       and entries[0] == start
-      and exit == opposite(entries[entries.size - 1])
+      and exit == exit_for(entries[entries.size - 1])
     invariant exit < partners.size and exit != start and follows_joins(entries, partners)
     invariant is_drawn[start / 2] and is_drawn[exit / 2] and not (old is_drawn)[exit / 2]
     invariant stops_nowhere(partners, is_drawn, start, exit)
@@ -137,13 +140,25 @@ pub spec fn Stroke.has_pieces_of(self, other: Stroke) -> Bool {
   }
 }
 
+pub spec fn Stroke.is_reverse_of(self, other: Stroke) -> Bool {
+  @entries.size == other.entries.size
+    and every at, entry in @entries { entry == exit_for(other.entries[@entries.size - 1 - at]) }
+}
+
 // The same stroke, drawn from its other end.
 pub fn Stroke.reversed(self) -> Stroke {
-  claim result.has_pieces_of(self)
-  claim result.entries.size == @entries.size
-    and every at, entry in result.entries { entry == opposite(@entries[@entries.size - 1 - at]) }
+  claim result.has_pieces_of(self) and result.is_reverse_of(self)
 
   Stroke { entries: @entries.reversed().map(end => opposite(end)) }
+}
+
+// Returns the same for a stroke as for its reverse.
+pub fn Stroke.in_standard_direction(self) -> Stroke {
+  claim result.entries == lesser_way(@entries)
+
+  backward = @reversed()
+  prove backward.entries == other_way(@entries)
+  if backward.entries < @entries { backward } else { self }
 }
 
 // The same loop, drawn from the piece at this position.
