@@ -108,13 +108,16 @@ pub fn Pace.keyframes(self, frames: Size) -> List<Keyframe> {
   // Ink never disappears.
   claim only_grows(result)
 
+  // At each keyframe, the ink is just where the pace has got to.
+  claim every keyframe in result { @passes_through(keyframe) }
+
   total = @time()
   interval = total / (2 * frames + 1)
   var keyframes: List<Keyframe> = [Keyframe { time: 0, ink: 0 }]
   var elapsed = 0, kept_at = 0
   for at, step_time in @step_times {
     invariant elapsed == @step_times[..at].sum() and 0 <= elapsed <= total
-    invariant only_grows(keyframes)
+    invariant only_grows(keyframes) and every keyframe in keyframes { @passes_through(keyframe) }
     invariant keyframes[keyframes.size - 1].time <= elapsed * whole / total
     invariant keyframes[keyframes.size - 1].ink <= at * whole / @step_times.size
 
@@ -133,5 +136,12 @@ pub fn Pace.keyframes(self, frames: Size) -> List<Keyframe> {
 spec fn only_grows(keyframes: [Keyframe]) -> Bool {
   every at in 1..keyframes.size {
     keyframes[at - 1].time <= keyframes[at].time and keyframes[at - 1].ink <= keyframes[at].ink
+  }
+}
+
+spec fn Pace.passes_through(self, keyframe: Keyframe) -> Bool {
+  any done in 0..=@step_times.size {
+    keyframe.ink == done * whole / @step_times.size
+      and keyframe.time == @step_times[..done].sum() * whole / @step_times.sum()
   }
 }

@@ -18,6 +18,13 @@ pub data Page {
 pub fn fit(pieces: [Piece]) -> Page {
   require pieces.size > 0
 
+  // No piece of the design is lost or repeated.
+  claim result.pieces.size == pieces.size
+  claim every number: Int {
+    result.pieces.count(piece => piece.line_number == number)
+      == pieces.count(piece => piece.line_number == number)
+  }
+
   ordered = pieces.map(in_standard_direction).sorted_by(piece => shape_key(piece.spans))
   bounds = Bounds.around(ordered.flat_map(piece => {
     around_piece = Bounds.around(geometry.flatten(piece.spans))
