@@ -1,5 +1,6 @@
 // Decides which ends of pieces are joined at one crossing. It works in whole numbers, so that ties
 // are exact.
+part proofs/crossing
 
 pub const half_turn = 18_000  // Angles are in hundredths of a degree.
 pub const full_turn = 2 * half_turn
@@ -22,6 +23,12 @@ pub data End {
 }
 
 pub fn touches(a: End, b: End) -> Bool {
+  // Ends touch if they're within the shorter of their two reaches, in any direction.
+  spec reach = min(a.reach, b.reach)
+  spec across = (a.spot.x - b.spot.x).abs()
+  spec down = (a.spot.y - b.spot.y).abs()
+  claim result == (across * across + down * down <= reach * reach)
+
   squared = squared_distance(a.spot, b.spot)
   squared <= a.reach * a.reach and squared <= b.reach * b.reach
 }
@@ -79,6 +86,8 @@ pub spec fn is_straightest_first(ends: [End], partners: [Size?]) -> Bool {
 // a chain of ever better pairs until it finds one that neither end can improve on, which is a pair
 // that the sort would have joined too.
 pub fn pair_ends(ends: [End]) -> List<Size?> {
+  claim never panics
+  claim terminates
   claim is_pairing(ends, result)
   claim is_straightest_first(ends, result)
 
@@ -97,8 +106,29 @@ pub fn pair_ends(ends: [End]) -> List<Size?> {
       }
     }
 
+    invariant every link in chain { link < ends.size }
+
+    // Between two joins, the chain first drops the ends that are of no more use. Then it only
+    // grows, from `depth`, and its last end's best pair gets better each time.
+    spec var is_growing = false
+    spec var depth = 0
+    spec var lead = 0
     while partners[first] is none {
       invariant is_pairing(ends, partners)
+        and depth >= 0
+        and every link in chain { link < ends.size }
+      invariant if is_growing {
+        chain.size > 0
+          and can_join(ends, chain[chain.size - 1], lead)
+          and partners[lead] is none
+          and partners[chain[chain.size - 1]] is none
+      }
+
+      decreases (
+        partners.count(partner => partner is none),
+        if is_growing { depth } else { chain.size + 1 },
+        if is_growing { score(ends[chain[chain.size - 1]], ends[lead]) } else { 0 },
+      )
       invariant every a in 0..ends.size, b in 0..ends.size {
         if can_join(ends, a, b) and (a < first or partners[a] is not none) {
           did_as_well(ends, partners, a, b) or did_as_well(ends, partners, b, a)
@@ -114,11 +144,24 @@ pub fn pair_ends(ends: [End]) -> List<Size?> {
 
       rival = best_free_partner(ends, partners, other) else panic("`one` is free and touches it")
       if awkwardness(ends[other], ends[rival]) < awkwardness(ends[other], ends[one]) {
+        prove if is_growing {
+          score(ends[other], ends[rival]) < score(ends[one], ends[lead])
+        } by {
+          improves(ends[lead], ends[one], ends[other], ends[rival])
+        }
+
+        spec depth = if is_growing { depth } else { chain.size }
+        spec is_growing = true
+        spec lead = rival
         chain.push(one)
         chain.push(other)
       } else {
+        spec is_growing = false
+        spec before = partners
         partners[one] = other
         partners[other] = one
+        prove partners.count(partner => partner is none)
+          == before.count(partner => partner is none) - 2
       }
     }
   }
@@ -131,7 +174,8 @@ fn best_free_partner(ends: [End], partners: [Size?], end: Size) -> Size? {
   claim if result is some(best) { can_join(ends, end, best) and partners[best] is none }
   claim every other in 0..ends.size {
     if partners[other] is none and can_join(ends, end, other) {
-      result is some(best) and turn(ends[end], ends[best]) <= turn(ends[end], ends[other])
+      result is some(best)
+        and awkwardness(ends[end], ends[best]) <= awkwardness(ends[end], ends[other])
     }
   }
 

@@ -1,0 +1,23 @@
+// The lemmas behind the claims in crossing.stet.
+part of crossing
+
+// The same order, as one number.
+spec fn score(a: End, b: End) -> Int {
+  opaque
+
+  claim result >= 0
+
+  (bend, curl, gap) = awkwardness(a, b)
+  (bend * (1 << 17) + curl) * (1 << 43) + gap
+}
+
+// If `other` has a better pair than `one`, which has none better than `other`, the chain improves.
+proof fn improves(lead: End, one: End, other: End, rival: End) {
+  require awkwardness(other, rival) < awkwardness(other, one)
+  require awkwardness(one, other) <= awkwardness(one, lead)
+  claim score(other, rival) < score(one, lead)
+
+  prove awkwardness(other, one) == awkwardness(one, other)
+  prove 0 <= squared_distance(other.spot, rival.spot) < 1 << 43
+  prove 0 <= squared_distance(one.spot, lead.spot) < 1 << 43
+}
