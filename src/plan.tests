@@ -1,4 +1,5 @@
 import random
+import ./shapes { Corner, Grid, Shape, write }
 
 fn plan_for(text: Str, frames: u32 = 100) -> Plan {
   make(page.fit(design.parse(text)), joins.default_gap, frames)
@@ -30,31 +31,15 @@ test "a long stroke gets more frames than a short one, and a long lift than a sh
   expect plan.last_lift().end() == 300
 }
 
-// Points on a small grid, so that many pieces touch, tie, repeat or are dots.
-type Grid = Int where 0 <= it <= 3
-data Corner { x: Grid, y: Grid }
-type Shape = line(Corner, Corner) | curve(Corner, Corner, Corner) | arc(Corner, Grid, Grid, Grid)
-
-fn write(shape: Shape, is_backward: Bool) -> Text {
-  (kind, first, middle, last) = match shape {
-    :line(a, b) => ("line", "{a.x},{a.y}", "", "{b.x},{b.y}")
-    :curve(a, b, c) => ("curve", "{a.x},{a.y}", "{b.x},{b.y}", "{c.x},{c.y}")
-    :arc(center, radius, from, to) =>
-      ("arc {center.x},{center.y} {radius}", "{from * 90}", "", "{to * 90}")
-  }
-
-  if is_backward { "{kind} {last} {middle} {first}" } else { "{kind} {first} {middle} {last}" }
-}
-
 test "shuffling and reversing the pieces changes nothing" (
   first: Shape,
   rest: List<Shape>,
   seed: u64,
 ) {
-  var shapes = [first] + rest.first_items(12), rng = random.new(seed)
-  one = plan_for(shapes.map(shape => write(shape, false)).join("\n"))
-  rng.shuffle(edit shapes)
-  other = plan_for(shapes.map(shape => write(shape, rng.below(2) == 0)).join("\n"))
+  var heap = [first] + rest.first_items(12), rng = random.new(seed)
+  one = plan_for(heap.map(shape => write(shape, false)).join("\n"))
+  rng.shuffle(edit heap)
+  other = plan_for(heap.map(shape => write(shape, rng.below(2) == 0)).join("\n"))
 
   expect one.slots == other.slots
   expect one.strokes.map(stroke => stroke.spans(one.page.pieces))
@@ -150,8 +135,8 @@ test "strokes with the same box go from the most area to the least, and open one
   first: Tour,
   rest: List<Tour>,
 ) {
-  shapes = ([first] + rest.first_items(4)).flat_map(tour => tour.shapes())
-  plan = plan_for(shapes.map(shape => write(shape, false)).join("\n"))
+  heap = ([first] + rest.first_items(4)).flat_map(tour => tour.shapes())
+  plan = plan_for(heap.map(shape => write(shape, false)).join("\n"))
   var earlier = List<(Bounds, Int)>()
   for stroke in plan.strokes {
     points = geometry.flatten(stroke.spans(plan.page.pieces))

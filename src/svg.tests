@@ -2,6 +2,8 @@ import random
 import ./design
 import ./joins
 import ./page
+import ./player { attribute, microseconds }
+import ./shapes { Shape }
 
 fn svg_for(text: Str, frames: u32) -> Text {
   style = Style { ink: colors.rgb(1, 2, 3), paper: colors.rgb(255, 255, 255), width: 4, fps: 10 }
@@ -51,16 +53,6 @@ test "with too few frames, every stroke is still there, and no animation is empt
   expect svg.count("<path id=") == 3 and not svg.contains(`dur="0s"`)
 }
 
-fn attribute(element: Str, name: Str) -> Text {
-  (_, some(rest)) = element.cut_text(" {name}=\"") else panic("there's no such attribute")
-  rest.cut('"').0
-}
-
-fn microseconds(element: Str, name: Str) -> Int {
-  seconds = attribute(element, name).trim_suffix("s").to_float() else panic("it isn't a time")
-  (seconds * 1e6).round().to_int() else panic("it's too long")
-}
-
 test "the pen's moves fill the running time, with no gap or overlap" (extra: u8) {
   svg = svg_for("circle 0,0 9\nline 0,1 5,1\nline 2,2 2,2\ncurve 0,0 -3,-3 0,-6", u32(extra) + 1)
   var clock = 0
@@ -98,4 +90,103 @@ test "any design that's accepted makes a picture, however awkward its numbers" (
   _ = design.parse(lines.join("\n")) catch _ { return }
   svg = svg_for(lines.join("\n"), 40)
   expect not svg.contains("NaN") and not svg.contains("inf")
+}
+
+// How far apart two controls are, at most, if both spans are drawn in the same direction.
+fn mismatch(a: Span, b: Span) -> F64 {
+  [0, 1, 2, 3].map(at => geometry.distance(a.controls()[at], b.controls()[at])).max()
+    else panic("there are four")
+}
+
+// Moves each shape by up to `wobble`, so that ends nearly touch, and there are gaps to close.
+fn scattered(heap: [Shape], wobble: F64, seed: u64) -> List<(Shape, Point)> {
+  var rng = random.new(seed)
+  heap.map(shape => (shape, point(rng.float(), rng.float()) * wobble))
+}
+
+test "the paths draw every piece once, and nothing else but the gaps between them" (
+  first: Shape,
+  rest: List<Shape>,
+  seed: u64,
+  frames: u8,
+) {
+  heap = scattered([first] + rest.first_items(12), each(0.0, 0.01), seed)
+  text = heap.map(((shape, shift)) => shapes.write(shape, false, shift)).join("\n")
+  paths = player.read(svg_for(text, u32(frames) + 1)).paths
+  var unmatched = List<(Span, Bool)>()
+  for path in paths {
+    for at, span in path.spans { unmatched.push((span, 0 < at < path.spans.size - 1)) }
+  }
+
+  for due in shapes.on_page(heap.flat_map(((shape, shift)) => shapes.spans_of(shape, shift))) {
+    errors = unmatched.map(((span, _)) => min(mismatch(span, due), mismatch(span.reversed(), due)))
+    nearest = errors.find_min_by(error => error) else panic("a piece isn't drawn")
+    expect errors[nearest] < 0.02  // Coordinates are written to a hundredth.
+    _ = unmatched.remove(nearest)
+  }
+
+  for (span, is_between_pieces) in unmatched {
+    expect is_between_pieces
+      and span.is_line()
+      and 0 < geometry.distance(span.start, span.end) < 4.02
+  }
+}
+
+// Where a piece ends, the way that it leaves there, and the same for the piece that it's joined to.
+data Tip { at: Point, leaves: Point, partner_leaves: Point? }
+
+fn leaves(span: Span) -> Point {
+  (span.controls().first_where(control => control != span.start) else span.start) - span.start
+}
+
+fn degrees_apart(a: Point, b: Point) -> F64 { a.cross(b).abs().atan2(a.dot(b)).to_degrees() }
+
+fn Tip.does_as_well(self, other: Tip) -> Bool {
+  // Directions are compared to a hundredth of a degree, and read back from rounded coordinates.
+  @partner_leaves is some(joined)
+    and degrees_apart(@leaves, joined) > degrees_apart(@leaves, other.leaves) - 0.05
+}
+
+test "in the paths, pieces that meet are joined, and the straightest pair first" (
+  first: Shape,
+  rest: List<Shape>,
+  seed: u64,
+) {
+  // The extra lines make crowded crossings. An arc is left out, since it's drawn as several spans.
+  var rng = random.new(seed)
+  lines = List.filled_by(
+    1 + rng.below(16),
+    _ => "line {rng.below(4)},{rng.below(4)} {rng.below(4)},{rng.below(4)}",
+  )
+  others = ([first] + rest.first_items(12)).filter(
+    shape => shape is :line(_, _) | :curve(_, _, _) | :cubic(_, _, _, _)
+  )
+  text = (lines + others.map(shape => shapes.write(shape, false))).join("\n")
+
+  var tips = List<Tip>()
+  for path in player.read(svg_for(text, 100)).paths {
+    spans = path.spans
+    if leaves(spans[0]) == point(0, 0) { continue }  // A dot joins nothing.
+    is_closed = spans[0].start == spans[spans.size - 1].end
+    for at, span in spans {
+      (before, after) = (spans[(at - 1).floor_mod(spans.size)], spans[(at + 1) % spans.size])
+      tips.push(Tip {
+        at: span.start,
+        leaves: leaves(span),
+        partner_leaves: if at > 0 or is_closed { leaves(before.reversed()) } else { none },
+      })
+
+      tips.push(Tip {
+        at: span.end,
+        leaves: leaves(span.reversed()),
+        partner_leaves: if at < spans.size - 1 or is_closed { leaves(after) } else { none },
+      })
+    }
+  }
+
+  for at, one in tips {
+    for other in tips[..at] {
+      if one.at == other.at { expect one.does_as_well(other) or other.does_as_well(one) }
+    }
+  }
 }
