@@ -1,5 +1,6 @@
 // These tests run the real main on a simulated machine.
-import server/scenarios { CommandResult, read_file, run_command }
+import server/scenarios { CommandResult, read_file, run_command, write_file }
+import ./player
 
 const cross = "line 0,0 0,-5\nline 0,0 9,0\nline 0,5 0,0\nline -9,0 0,0\n"
 
@@ -18,6 +19,21 @@ test "the SVG is the same whether it's printed or saved, and timed or counted" w
     expect run_command("cross --frames 60 -o cross.svg") == CommandResult {}
     expect read_file("cross.svg") == printed.stdout
     expect run_command("cross -t 1.99s") == printed
+  })
+}
+
+test "the SVG runs for the time that was asked for, to the nearest frame" with scenarios {
+  with_tool(() => {
+    for (options, microseconds) in [
+      ("--frames 60", 2_000_000),
+      ("--frames 60 --fps 24", 2_500_000),
+      ("-t 1m30s --fps 25", 90_000_000),
+      ("-t 1.04s --fps 10", 1_000_000),
+      ("-t 1.06s --fps 10", 1_100_000),
+      ("-t 1ms --fps 1000", 1000),
+    ] {
+      expect player.read(run_command("cross {options}").stdout).end() == microseconds
+    }
   })
 }
 
@@ -53,6 +69,8 @@ test "a bad design exits with 1, and saves nothing" with scenarios {
     expect run_command("-t 2s -o out", input: "\nline 1 2 3")
       == refusal(1, "line 2: a line takes two points: line X,Y X,Y")
     expect run_command("-t 2s -o out", input: "# soon") == refusal(1, "the design has no pieces")
+    write_file("latin", [u8(0xe9)])
+    expect run_command("latin -t 2s -o out") == refusal(1, "the design isn't UTF-8 text")
     expect read_file("out") is none
   })
 }

@@ -2,13 +2,18 @@ import random
 import ./design
 import ./joins
 import ./page
-import ./player { attribute, microseconds }
+import ./player { Film, attribute, microseconds }
 import ./shapes { Shape }
 
-fn svg_for(text: Str, frames: u32) -> Text {
-  style = Style { ink: colors.rgb(1, 2, 3), paper: colors.rgb(255, 255, 255), width: 4, fps: 10 }
-  render(plan.make(page.fit(design.parse(text)), joins.default_gap, frames), style)
+fn plan_for(text: Str, frames: u32) -> Plan {
+  plan.make(page.fit(design.parse(text)), joins.default_gap, frames)
 }
+
+fn style_at(fps: FrameRate) -> Style {
+  Style { ink: colors.rgb(1, 2, 3), paper: colors.rgb(255, 255, 255), width: 4, fps }
+}
+
+fn svg_for(text: Str, frames: u32) -> Text { render(plan_for(text, frames), style_at(10)) }
 
 test "a stroke is one path, with its gaps closed" {
   spans = [
@@ -189,4 +194,109 @@ test "in the paths, pieces that meet are joined, and the straightest pair first"
       if one.at == other.at { expect one.does_as_well(other) or other.does_as_well(one) }
     }
   }
+}
+
+// The plan for a heap of shapes, with gaps to close, and the film that's read back from its SVG.
+fn film_of(heap: [Shape], seed: u64, frames: u32, fps: FrameRate) -> (Plan, Film) {
+  lines = scattered(heap, 0.01 * F64(seed % 2), seed)
+    .map(((shape, shift)) => shapes.write(shape, false, shift))
+  drawing = plan_for(lines.join("\n"), frames)
+  film = player.read(render(drawing, style_at(fps)))
+  (drawing, film)
+}
+
+test "ink never disappears, and it's all there in the last frame" (
+  first: Shape,
+  rest: List<Shape>,
+  seed: u64,
+  extra_frames: u8,
+  fps: FrameRate,
+) {
+  frames = u32(extra_frames) + 1
+  (_, film) = film_of([first] + rest.first_items(8), seed, frames, fps)
+  expect film.end() == frames * 1_000_000 / fps
+
+  // Ink changes evenly between keyframes, but could jump just as a frame starts.
+  moments = List
+    .filled_by(2 * frames + 3, half => half * 500_000 / fps)
+    .flat_map(now => [now - 1, now, now + 1])
+  for path in film.paths {
+    expect moments.map(now => path.ink_at(now)).is_sorted()
+    expect path.dashes?.keys.map(key => key.1.x).is_sorted() else true
+    expect path.ink_at((frames - 1) * 1_000_000 / fps) == 1
+  }
+}
+
+test "the ink keeps to the plan's frames, and the pen is on its end, or raised in a lift" (
+  first: Shape,
+  rest: List<Shape>,
+  seed: u64,
+  extra_frames: u8,
+  fps: FrameRate,
+) {
+  (drawing, film) = film_of([first] + rest.first_items(8), seed, u32(extra_frames) + 1, fps)
+  expect film.paths.size == drawing.strokes.size
+  for move, slot in drawing.slots {
+    if slot.frames == 0 { continue }
+    (begin, end) = (slot.first * 1_000_000 / fps, slot.end() * 1_000_000 / fps)
+    (done, is_lift) = (move / 2, move % 2 == 0)
+    for eighth in 1..8 {
+      now = begin + (end - begin) * eighth / 8
+      ink = film.paths.map(path => path.ink_at(now))
+      expect ink[..done].all(share => share == 1)
+      expect ink[done + Int(not is_lift)..].all(share => share == 0)
+      expect film.opacity_at(now) == 1
+        or (move == 0 or move == drawing.slots.size - 1) and film.opacity_at(now) > 0
+      if is_lift {
+        expect film.height_at(now) > 3
+        continue
+      }
+
+      spans = film.paths[done].spans
+      expect 0 < ink[done]
+        and (ink[done] < 1 or geometry.polyline_length(geometry.flatten(spans)) == 0)
+      expect geometry.distance(film.pen_at(now), player.point_along(spans, ink[done])) < 0.01
+      expect film.height_at(now) == 0
+    }
+
+    // A lift leaves the paper where one stroke ends, and lands where the next starts.
+    if is_lift and done > 0 {
+      expect film.pen_at(begin) == player.point_along(film.paths[done - 1].spans, 2)
+        and film.height_at(begin) == 0
+    }
+
+    if is_lift and done < film.paths.size {
+      expect geometry.distance(film.pen_at(end - 1), film.paths[done].spans[0].start) < 2
+      expect film.height_at(end - 1) < 0.1
+    }
+  }
+
+  expect film.opacity_at(film.end()) == 0
+}
+
+type Arm = Int where 30 <= it <= 100
+type Bend = Int where 45 <= it <= 170
+
+test "the pen in the SVG slows at a corner" (
+  one: Arm,
+  other: Arm,
+  degrees: Bend,
+  extra_frames: u8,
+) {
+  radians = F64(degrees).to_radians()
+  far = point(radians.cos(), radians.sin()) * F64(other)
+  film =
+    player.read(svg_for("line {-one},0 0,0\nline 0,0 {far.x},{far.y}", 100 + u32(extra_frames)))
+  [path] = film.paths else panic("the arms are joined")
+  dashes = path.dashes else panic("the stroke has frames")
+
+  // Where the pen is in each frame of the stroke, and how far it goes before the next.
+  steps = List.filled_by((dashes.end - dashes.begin) / 100_000, frame => {
+    now = dashes.begin + frame * 100_000
+    (film.pen_at(now), path.ink_at(now + 100_000) - path.ink_at(now))
+  })
+
+  (_, at_corner) =
+    steps.min_by(((at, _)) => geometry.distance(at, path.spans[0].end)) else panic("it has frames")
+  expect steps.any(((_, step)) => step > 2 * at_corner)
 }

@@ -17,7 +17,13 @@ test "each share is within a frame of its due" (frames: u32, others: List<u32>) 
   times: List<Time> = [7] + others.map(time => Int(time) + 1)
   least = if frames >= times.size { 1 } else { 0 }
   for at, length in lengths(frames, times) {
-    due = F64(frames - least * times.size) * F64(times[at]) / F64(times.sum())
-    expect F64(length - least).is_near(due, 1)
+    // Both are multiplied by the total time, since a float's rounding could be what tips it.
+    due = i128(frames - least * times.size) * times[at]
+    given = i128(length - least) * times.sum()
+    expect -times.sum() < given - due < times.sum()
   }
+}
+
+test "a share can be all but a whole frame over its due" {
+  expect lengths(3_478_025_832, [7, 3_478_025_833]) == [7, 3_478_025_825]
 }

@@ -1,5 +1,5 @@
 #!/usr/bin/env python3
-"""Plays the example in a real browser, and checks what it shows at every half frame."""
+"""Plays designs in a real browser, and checks what they show at every half frame."""
 import json
 import math
 import os
@@ -9,8 +9,22 @@ import shutil
 import subprocess
 import sys
 
-FRAMES, FPS = 900, 30
-DESIGN = pathlib.Path(__file__).resolve().parent.parent / "examples" / "pots.txt"
+POTS = (pathlib.Path(__file__).resolve().parent.parent / "examples" / "pots.txt").read_text()
+
+# A loop with gaps to close, two kinds of dot, a speck, a line drawn twice, a cusp and a hairpin.
+ODDMENTS = """
+line 0,0 100,0
+line 100.2,0 100,60
+line 100,60.3 0,60
+line 0,59.8 0,0.2
+line 10,10 10,10
+circle 20,10 0
+line 30,10 30.05,10
+line 10,20 40,20
+line 10,20 40,20
+curve 50,40 90,10 50,10 90,40
+curve 10,50 60,50 10,50
+"""
 
 # Each moment is read just after its time, so that it's never on the edge between two animations.
 OBSERVER = """
@@ -26,6 +40,10 @@ onload = () => setTimeout(() => {
     const matrix = svg.getScreenCTM().inverse().multiply(element.getScreenCTM());
     return [matrix.e, matrix.f];
   };
+  const dots = paths.map(path => {
+    const start = path.getPointAtLength(0);
+    return path.getTotalLength() < 0.01 ? [start.x, start.y] : null;
+  });
   const moments = [];
   svg.pauseAnimations();
   for (let half = 0; half <= 2 * FRAMES; half++) {
@@ -40,49 +58,64 @@ onload = () => setTimeout(() => {
       opacity: +getComputedStyle(svg.getElementById("pen")).opacity,
     });
   }
-  document.body.innerHTML = "<pre>" + JSON.stringify([whileLoading, moments]) + "</pre>";
+  document.body.innerHTML = "<pre>" + JSON.stringify([whileLoading, dots, moments]) + "</pre>";
 });
 """
 
 
-def selfdraw(*options):
-    command = [os.environ["PROGRAM"], DESIGN, "--frames", str(FRAMES), "--fps", str(FPS), *options]
-    return subprocess.check_output(command, text=True)
+def selfdraw(design, frames, fps, *options):
+    command = [os.environ["PROGRAM"], "--frames", str(frames), "--fps", str(fps), *options]
+    return subprocess.run(command, input=design, capture_output=True, text=True, check=True).stdout
+
+
+def watch(svg, frames, fps):
+    page = pathlib.Path("page.html").resolve()
+    page.write_text(f"{svg}<script>const FRAMES = {frames}, FPS = {fps};{OBSERVER}</script>")
+    shown = subprocess.run(
+        ["chromium", "--headless", "--no-sandbox", "--user-data-dir=profile",
+         "--virtual-time-budget=1000", "--dump-dom", page.as_uri()],
+        capture_output=True, text=True, timeout=120, check=True,
+    ).stdout
+    return json.loads(re.search("<pre>(.*)</pre>", shown)[1])
+
+
+def check(name, design, frames, fps):
+    print(f"{name}, in {frames} frames")
+    while_loading, dots, moments = watch(selfdraw(design, frames, fps), frames, fps)
+    rows = selfdraw(design, frames, fps, "--plan").splitlines()[1:]
+
+    assert set(while_loading) == {"hidden"}, "the drawing shows before it's drawn"
+    assert frames < len(rows) or not any(moments[0]["ink"]), "the page doesn't start blank"
+    assert all(share == 1 for share in moments[-3]["ink"]), "the last frame isn't finished"
+    assert moments[-2]["opacity"] > 0 and moments[-1]["opacity"] == 0, "the pen doesn't leave on time"
+    for half, (before, after) in enumerate(zip(moments, moments[1:])):
+        assert all(a <= b for a, b in zip(before["ink"], after["ink"])), f"ink vanishes at {half / 2}"
+
+    strokes_done = 0
+    for row in rows:
+        start, length, move = row.split()[:3]
+        during = moments[2 * int(start) + 1 : 2 * (int(start) + int(length))]
+        if move == "lift" and during:
+            moment = during[len(during) // 2]
+            assert moment["front"] is None and sum(moment["ink"]) == strokes_done, f"ink grows in {row}"
+            assert moment["under_tip"][1] - moment["tip"][1] > 10, f"the pen isn't raised in {row}"
+        elif move == "stroke":
+            dot = dots[strokes_done]
+            for moment in during:
+                share = moment["ink"][strokes_done]
+                assert share == 1 if dot else 0 < share < 1, f"the ink is off schedule in {row}"
+                assert math.dist(moment["tip"], dot or moment["front"]) < 1, f"the pen leaves the ink in {row}"
+                assert moment["opacity"] == 1, f"the pen can't be seen in {row}"
+            strokes_done += 1
+
+    assert strokes_done == len(moments[0]["ink"])
 
 
 if not shutil.which("chromium"):
     pathlib.Path(os.environ["SKIP_FILE"]).write_text("chromium isn't installed")
     sys.exit(0)
 
-page = pathlib.Path("page.html").resolve()
-page.write_text(f"{selfdraw()}<script>const FRAMES = {FRAMES}, FPS = {FPS};{OBSERVER}</script>")
-shown = subprocess.run(
-    ["chromium", "--headless", "--no-sandbox", "--user-data-dir=profile",
-     "--virtual-time-budget=1000", "--dump-dom", page.as_uri()],
-    capture_output=True, text=True, timeout=120, check=True,
-).stdout
-while_loading, moments = json.loads(re.search("<pre>(.*)</pre>", shown)[1])
-
-assert set(while_loading) == {"hidden"}, "the drawing shows before it's drawn"
-assert not any(moments[0]["ink"]), "the page doesn't start blank"
-assert all(share == 1 for share in moments[-3]["ink"]), "the last frame isn't finished"
-assert moments[-2]["opacity"] > 0 and moments[-1]["opacity"] == 0, "the pen doesn't leave on time"
-for half, (before, after) in enumerate(zip(moments, moments[1:])):
-    assert all(a <= b for a, b in zip(before["ink"], after["ink"])), f"ink vanishes at {half / 2}"
-
-strokes_done = 0
-for row in selfdraw("--plan").splitlines()[1:]:
-    start, frames, move = row.split()[:3]
-    middle = 2 * int(start) + int(frames)
-    if move == "lift":
-        moment = moments[middle]
-        assert moment["front"] is None and sum(moment["ink"]) == strokes_done, f"ink grows in {row}"
-        assert moment["under_tip"][1] - moment["tip"][1] > 10, f"the pen isn't raised in {row}"
-    else:
-        for moment in moments[2 * int(start) + 1 : middle + int(frames)]:
-            assert 0 < moment["ink"][strokes_done] < 1, f"the ink is off schedule in {row}"
-            assert math.dist(moment["tip"], moment["front"]) < 1, f"the pen leaves the ink in {row}"
-            assert moment["opacity"] == 1, f"the pen can't be seen in {row}"
-        strokes_done += 1
-
-assert strokes_done == len(moments[0]["ink"])
+check("pots", POTS, 900, 30)
+check("pots", POTS, 25, 30)  # Some strokes and lifts get no frame.
+check("oddments", ODDMENTS, 200, 7)
+check("a lone dot", "circle 3,3 0", 12, 24)
