@@ -300,3 +300,13 @@ test "the pen in the SVG slows at a corner" (
     steps.min_by(((at, _)) => geometry.distance(at, path.spans[0].end)) else panic("it has frames")
   expect steps.any(((_, step)) => step > 2 * at_corner)
 }
+
+test "each path's ink grows at its own stroke's pace" (first: Shape, rest: List<Shape>, seed: u64) {
+  (drawing, film) = film_of([first] + rest.first_items(8), seed, 300, 30)
+  for at, path in film.paths {
+    dashes = path.dashes else continue
+    keyframes = drawing.paces[at].keyframes(drawing.slot_of(at).frames)
+    expect dashes.keys.map(((time, dash)) => (time, dash.x))
+      == keyframes.map(keyframe => (F64(keyframe.time) / 1e6, F64(keyframe.ink) / 1e6))
+  }
+}
