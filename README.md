@@ -61,26 +61,45 @@ There's no limit on a design's size, but the time grows with the square of the n
 and of ends at one crossing. 10,000 strokes take about a second, and 60,000 about half a minute.
 
 ## What's proved
-These are about the plan that the SVG is written from.
-- Every piece is in exactly one stroke, once. Reading the pieces from the file is only tested.
+The proofs start from the pieces that were read, and stop at the plan that the SVG is written from.
+- Every piece is in exactly one stroke, once.
+- Anywhere on the page, two ends that touch are only left apart if one of them was joined to
+  something at least as straight. Ends that don't touch are never joined. Measuring each end's
+  position, direction and reach is only tested, and so is how a tie is settled.
+- A stroke only goes from one piece to another where they're joined. It runs from one loose end to
+  another, or all the way round a loop, so the pen lifts at no other join.
+- No stroke is drawn before its outline. What counts as an outline is just what NOTES.md says,
+  overshoot included. So a stroke waits for any bigger box that holds its own, even edge to edge. A
+  level or upright band that overshoots by a hundredth waits too, if its pot's shorter side is at
+  least a quarter of its longer one. No stroke waits for one that's far away, or plainly smaller.
+  All this is about boxes and areas. Measuring those is only tested.
+- Strokes never wait for each other in a ring, and one is always ready. Choosing their order always
+  finishes without a panic, and so does pairing the ends at one crossing.
+- In the order that's chosen for the boxes, the first is the biggest that has no outline. That the
+  plan starts with that one is only tested.
 - Strokes and lifts follow each other with no gap, and add up to exactly the number of frames. If
-  there are enough frames, each gets at least one. Turning `--time` into frames is only tested.
-- A stroke's keyframes go from no ink to all of it, and never back.
-- At a crossing, two ends that touch are only left apart if one of them was joined to something at
-  least as straight. Deciding which ends touch, and measuring their directions, is only tested.
-- In the order that's chosen for the strokes' boxes, no detail comes before its outline (NOTES.md
-  says what counts as one). A stroke waits for any bigger box that holds its own, even edge to edge,
-  and for a closed stroke with the same box, unless it encloses as much. Measuring the boxes and the
-  areas, how far a box may stick out, and drawing in that order, are only tested.
-- No stroke is the outline of its own outline, directly or through others, so there's no ring of
-  strokes that wait for each other.
+  there are enough frames, each gets one. The rest are shared in proportion to the time that each
+  would take unhurried, to within a frame. Working out those times is only tested.
+- The last lift always has a frame, so every stroke is done before the last frame starts.
+- A stroke's keyframes go from no ink to all of it, and never back, and each is where its pace has
+  got to by then. That there are enough of them to show the pace is only tested.
 
 ## What's only tested
-- The pen slows at corners, and each stroke's share of the frames suits its length and its bends.
-- The pen never lifts where two pieces are joined, unless it has just closed a loop.
-- The first stroke is the biggest one that has no outline.
+- Reading the pieces from the file, scaling them to the page, and turning `--time` into frames.
+- The pen slows at corners, and a stroke's time suits its length and its bends.
+- Which of the ready strokes comes next, and where it starts. The order is compared with a slow
+  model of the rules.
 - Shuffling or reversing the pieces doesn't change the animation.
-- The SVG itself. test/play.py plays the example in Chromium, and checks at every half frame that no
-  ink disappears, that the pen stays on the end of the ink, and that it's raised between strokes. No
-  other browser has been tried.
-- That the command finishes without a panic, on awkward numbers and on up to 100,000 pieces.
+- The SVG itself. For generated designs, src/svg.tests reads it back, and checks that its paths draw
+  each piece once and join the straightest pairs. It also plays it, and checks that no ink
+  disappears, that the ink keeps to the plan's frames and pace, that the pen stays on the end of the
+  ink, and that it's raised between strokes. That needs no browser, but uses a simple player of its
+  own, src/player.tests.
+- How a browser shows it. test/play.py plays the example, dots, gaps, cusps and too short a running
+  time in Chromium, and checks the ink and the pen at every half frame. Only that script checks that
+  nothing shows while the file loads, and it's skipped where there's no Chromium. No other browser
+  has been tried.
+- That the whole command finishes without a panic, on awkward numbers and on up to 100,000 pieces.
+
+Some steps also check as they run that their numbers make sense, such as that a point is on the
+page, and panic if they don't. None of the rules above relies on checking its own answer.

@@ -62,7 +62,6 @@ pub fn join(ends: [End?]) -> List<Size?> {
   var partners: List<Size?> = List.filled(ends.size, none)
   crossings = find_crossings(ends)
   for done, members in crossings {
-    invariant partners.size == ends.size
     invariant every a in 0..ends.size {
       if ends[a] is none or any earlier in crossings[..done] { earlier.has(a) } {
         is_settled(ends, partners, a)
@@ -86,9 +85,6 @@ fn join_crossing(ends: [End?], members: [Size], edit partners: [Size?]) {
   here = members.map(member => ends[member] else panic("a dot isn't in a crossing"))
   pairs = crossing.pair_ends(here)
   for at, member in members {
-    invariant partners.size == ends.size and is_copied(members[..at], members, pairs, partners)
-    invariant every a in 0..ends.size { members.has(a) or partners[a] == (old partners)[a] }
-
     partners[member] = if pairs[at] is some(other) { members[other] } else { none }
   }
 
@@ -263,19 +259,14 @@ fn link_neighbors(
   end = ends[index] else panic("a dot has no neighbors")
   (column, row) = (end.spot.x / width, end.spot.y / width)
   for near_column in column - 1..column + 2 {
-    invariant keeps_links(old groups, groups)
-    invariant every x in column - 1..near_column, y in row - 1..row + 2 {
-      links_cell(ends, cells, x, y, index, groups)
-    }
-
     for near_row in row - 1..row + 2 {
-      invariant keeps_links(old groups, groups)
-      invariant every x in column - 1..near_column, y in row - 1..row + 2 {
-        links_cell(ends, cells, x, y, index, groups)
-      }
-
+      // Each cell that has been searched stays linked.
       invariant every y in row - 1..near_row {
         links_cell(ends, cells, near_column, y, index, groups)
+      }
+
+      invariant every x in column - 1..near_column, y in row - 1..row + 2 {
+        links_cell(ends, cells, x, y, index, groups)
       }
 
       neighbors = cells.get((near_column, near_row)) else continue

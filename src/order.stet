@@ -194,6 +194,13 @@ pub fn arrange(footprints: [Footprint]) -> List<Visit> {
   var waiting = line_up(footprints), visits = List<Visit>(), pen = point(0, 0)
   spec at_first = waiting
   while not waiting.is_empty() {
+    // The first stroke is chosen from all of them, and stays first.
+    invariant if visits.size == 0 {
+      identical(waiting, at_first)
+    } else {
+      is_biggest_free(footprints, visits[0].stroke)
+    }
+
     invariant visits.size + waiting.size == footprints.size and is_tallied(waiting)
     invariant every one in waiting { is_from(footprints, one) }
     invariant every stroke in 0..footprints.size {
@@ -203,19 +210,6 @@ pub fn arrange(footprints: [Footprint]) -> List<Visit> {
     invariant every visit in visits {
       visit.stroke < footprints.size
         and outlines_among(waiting, footprints[visit.stroke].figure) == 0
-    }
-
-    invariant every later in 0..visits.size, earlier in 0..later {
-      not is_outline_of(
-        footprints[visits[later].stroke].figure,
-        footprints[visits[earlier].stroke].figure,
-      )
-    }
-
-    invariant if visits.size == 0 {
-      identical(waiting, at_first)
-    } else {
-      is_biggest_free(footprints, visits[0].stroke)
     }
 
     proof one_is_ready(waiting)
@@ -283,25 +277,13 @@ fn take_out(edit waiting: List<Waiting>, at: Size, now: Size) -> Waiting {
   prove every detail: Figure {
     outlines_among(waiting, detail)
       == outlines_among(old waiting, detail) - Int(is_outline_of(next.footprint.figure, detail))
-  } by {
-    unfold outlines_among(waiting, detail)
-    unfold outlines_among(old waiting, detail)
   }
 
   prove every one in old waiting {
     one.outlines_left == outlines_among(old waiting, one.footprint.figure)
-  } by {
-    unfold is_tallied(old waiting)
-  }
-
-  prove every one in waiting {
-    one.outlines_left == outlines_among(old waiting, one.footprint.figure)
   }
 
   release_details(edit waiting, next.footprint.figure, now)
-  prove every one in waiting {
-    one.outlines_left == outlines_among(waiting, one.footprint.figure)
-  }
 
   next
 }

@@ -110,7 +110,6 @@ fn strokes_in_order(pieces: [Piece], partners: [Size?]) -> List<Stroke> {
   var found = strokes.find(partners)
   for at in 0..found.size {
     invariant every stroke in found { stroke.is_whole(partners) }
-    invariant every piece in 0..partners.size / 2 { strokes.times_drawn(found, piece) == 1 }
 
     if found[at].is_loop(partners) { found[at] = start_loop(pieces, partners, found[at]) }
   }
@@ -128,7 +127,6 @@ fn strokes_in_order(pieces: [Piece], partners: [Size?]) -> List<Stroke> {
     }
   }
 
-  prove every at, stroke in ordered { stroke.has_pieces_of(found[visits[at].stroke]) }
   prove every piece in 0..partners.size / 2 { strokes.times_drawn(ordered, piece) == 1 } by {
     draws_as_often(found, visits, ordered, piece)
   }
@@ -180,7 +178,6 @@ fn start_loop(pieces: [Piece], partners: [Size?], stroke: Stroke) -> Stroke {
   }) else panic("a stroke has a piece")
 
   onward = stroke.rotated(best)
-  proof strokes.rotated_is_whole(stroke, best, onward, partners)
   if not geometry.is_clockwise(geometry.flatten(stroke.spans(pieces))) { return onward }
   backward = onward.reversed()
   proof strokes.reversed_is_whole(onward, backward, partners)

@@ -57,7 +57,6 @@ pub fn find(partners: [Size?]) -> List<Stroke> {
   var strokes = List<Stroke>()
   var is_drawn = List.filled(partners.size / 2, false)
   for end, partner in partners {
-    invariant is_progress(partners, strokes, is_drawn)
     invariant every loose in 0..end {
       if partners[loose] is none { is_drawn[loose / 2] }
     }
@@ -68,7 +67,7 @@ pub fn find(partners: [Size?]) -> List<Stroke> {
   }
 
   for piece in 0..partners.size / 2 {
-    invariant is_progress(partners, strokes, is_drawn)
+    // Every loose end has been drawn, so each stroke from here on is a loop.
     invariant every loose in 0..partners.size {
       if partners[loose] is none { is_drawn[loose / 2] }
     }
@@ -114,6 +113,7 @@ fn follow(partners: [Size?], start: Size, edit is_drawn: List<Bool>) -> Stroke {
   var entries: List<Size> = [start], exit = opposite(start)
   is_drawn[piece_of(start)] = true
   loop {
+    // The marks keep any piece from being drawn twice.
     invariant marks_exactly(entries, old is_drawn, is_drawn)
     invariant entries.size > 0
       and entries[0] == start

@@ -82,11 +82,9 @@ pub fn share(frames: u32, times: [Time]) -> List<Slot> {
   slots
 }
 
+// Two shares that are each less than a frame from their due can't be two frames out of order.
 proof fn keeps_order(spare: Int, total: Int, short: Int, long: Int, fewer: Int, more: Int) {
   require spare >= 0, short <= long
   require (fewer * total - spare * short).abs() < total, (more * total - spare * long).abs() < total
   claim fewer <= more + 1
-
-  prove spare * short <= spare * long
-  prove (fewer - more - 2) * total < 0
 }

@@ -18,6 +18,5 @@ proof fn improves(lead: End, one: End, other: End, rival: End) {
   claim score(other, rival) < score(one, lead)
 
   prove awkwardness(other, one) == awkwardness(one, other)
-  prove 0 <= squared_distance(other.spot, rival.spot) < 1 << 43
   prove 0 <= squared_distance(one.spot, lead.spot) < 1 << 43
 }

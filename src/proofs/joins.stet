@@ -65,8 +65,6 @@ proof fn member_is_settled(
       did_as_well(ends, partners, members[at], members[k])
         or did_as_well(ends, partners, members[k], members[at])
     }
-  } by {
-    prove crossing.can_join(here, at, k)
   }
 }
 
@@ -78,8 +76,6 @@ proof fn stays_settled(ends: [End?], members: [Size], before: [Size?], after: [S
 
   prove every b in 0..ends.size {
     if can_join(ends, a, b) { not members.has(b) }
-  } by {
-    prove can_join(ends, b, a)
   }
 }
 

@@ -4,9 +4,6 @@ part of order
 proof fn band_is_shorter(long: Int, short: Int, band: Int) {
   require 4 * short >= long > 0, 0 <= 100 * band <= 102 * long
   claim band * band < long * long + short * short
-
-  prove 16 * short * short >= long * long
-  prove 10_000 * band * band <= 102 * 102 * long * long
 }
 
 // An outline outranks its details, so the stroke of the highest rank has none.
@@ -18,8 +15,6 @@ proof fn one_is_ready(waiting: [Waiting]) {
   prove every other in waiting {
     not is_outline_of(other.footprint.figure, top.footprint.figure)
   }
-
-  prove outlines_among(waiting, top.footprint.figure) == 0
 }
 
 spec fn highest_ranked(waiting: [Waiting]) -> Int {

@@ -11,13 +11,6 @@ proof fn draws_as_often(found: [Stroke], visits: [Visit], ordered: [Stroke], pie
 
   spec amounts = found.map(stroke => stroke.entries.count(end => end / 2 == piece))
   sum_of_visits(visits, amounts, found.size)
-  prove every at, stroke in ordered {
-    stroke.entries.count(end => end / 2 == piece)
-      == amount_at(amounts, visits[at].stroke, found.size)
-  }
-
-  prove strokes.times_drawn(ordered, piece)
-    == visits.sum(visit => amount_at(amounts, visit.stroke, found.size))
 }
 
 spec fn amount_at(amounts: [Int], stroke: Int, limit: Int) -> Int {
@@ -54,6 +47,5 @@ proof fn reversed_keeps_figure(
     one == other
   }
 
-  strokes.reversed_is_whole(stroke, backward, partners)
   strokes.reversed_keeps_lesser_way(stroke, backward)
 }

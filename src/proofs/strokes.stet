@@ -32,15 +32,6 @@ pub proof fn reversed_is_whole(stroke: Stroke, backward: Stroke, partners: [Size
   claim backward.is_whole(partners) and backward.is_loop(partners) == stroke.is_loop(partners)
 }
 
-pub proof fn rotated_is_whole(stroke: Stroke, at: Int, turned: Stroke, partners: [Size?]) {
-  require is_two_way(partners),
-    stroke.is_whole(partners),
-    stroke.is_loop(partners),
-    0 <= at < stroke.entries.size
-  require turned.entries == stroke.entries[at..] + stroke.entries[..at]
-  claim turned.is_whole(partners)
-}
-
 spec fn other_way(entries: [Int]) -> [Int] { entries.reversed().map(end => exit_for(end)) }
 
 pub spec fn lesser_way(entries: [Int]) -> [Int] {
@@ -52,6 +43,5 @@ pub proof fn reversed_keeps_lesser_way(stroke: Stroke, backward: Stroke) {
   require backward.is_reverse_of(stroke)
   claim lesser_way(backward.entries) == lesser_way(stroke.entries)
 
-  prove other_way(stroke.entries) == backward.entries
   prove other_way(backward.entries) == stroke.entries
 }
