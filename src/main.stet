@@ -54,8 +54,29 @@ fn frame_count(options: Options) -> Frames {
   u32(nearest.to_int(1, u32.max_value()) else fail Failure.bad_request("--time is too long"))
 }
 
-fn read_design(file: Path?) -> List<design.Piece> {
-  bytes = io.reader_or_stdin(file).read_all() catch e { fail Failure.bad_request("{e}") }
+fn refuse_to_overwrite(source: io.Stat?, output: Path?) {
+  if source is some(from)
+      and output is some(path)
+      and io.stat(path) is some(to)
+      and from.is_same_file(to) {
+    fail Failure.bad_request("--out would overwrite the design")
+  }
+}
+
+// Reads standard input if there's no path. That can be a file too, as in `selfdraw < pots.txt`.
+fn read_unless_output(input: Path?, output: Path?) -> List<u8> {
+  if input is some(path) {
+    refuse_to_overwrite(io.stat(path), output)
+    return io.reader(path).read_all()
+  }
+
+  file = io.open_stdin() else return io.read_stdin()
+  refuse_to_overwrite(file.stat(), output)
+  file.read_all()
+}
+
+fn read_design(input: Path?, output: Path?) -> List<design.Piece> {
+  bytes = read_unless_output(input, output) catch io.Error(e) { fail Failure.bad_request("{e}") }
   text = bytes.utf8() else fail Failure.bad_design("the design isn't UTF-8 text")
   pieces = design.parse(text) catch bad {
     fail Failure.bad_design("line {bad.line_number}: {bad.problem.message}")
@@ -65,18 +86,10 @@ fn read_design(file: Path?) -> List<design.Piece> {
   pieces
 }
 
-fn refuse_to_overwrite(input: Path, output: Path) {
-  is_same = io.is_same_file(input, output) catch e { fail Failure.bad_request("{e}") }
-  if is_same { fail Failure.bad_request("--out would overwrite the design") }
-}
-
 fn run(options: Options) {
   frames = frame_count(options)
-  input = options.design?.path()
   output = options.out?.path()
-  if input is some(from) and output is some(to) { refuse_to_overwrite(from, to) }
-
-  fitted = page.fit(read_design(input))
+  fitted = page.fit(read_design(options.design?.path(), output))
   gap = options.gap.map(length => fitted.length_of(length)) else joins.default_gap
   drawing = plan.make(fitted, gap, frames)
   style = svg.Style {
