@@ -9,6 +9,7 @@ design, twin = pathlib.Path("design"), pathlib.Path("twin")
 design.write_text(DESIGN)
 os.symlink("design", "soft")
 os.link("design", "hard")
+os.symlink("loop", "loop")
 NAMES = ["design", "./design", os.path.abspath("design"), "soft", "hard"]
 
 
@@ -29,3 +30,6 @@ for name in NAMES:
         twin.write_text(DESIGN)
         assert selfdraw(*way, "twin").returncode == 0
         assert twin.read_text() == selfdraw(*way, "-").stdout and twin.read_text().startswith("<svg")
+
+        # An output that can't even be looked at is a failed save.
+        assert selfdraw(*way, "loop").returncode == 3, f"the wrong exit code by {way}"
