@@ -55,10 +55,9 @@ fn frame_count(options: Options) -> Frames {
 }
 
 fn refuse_to_overwrite(source: io.Stat?, output: Path?) {
-  if source is some(from)
-      and output is some(path)
-      and io.stat(path) is some(to)
-      and from.is_same_file(to) {
+  path = output else return
+  target = io.stat(path) catch e { fail Failure.write_failed("{e}") }
+  if source is some(from) and target is some(to) and from.is_same_file(to) {
     fail Failure.bad_request("--out would overwrite the design")
   }
 }
