@@ -54,6 +54,13 @@ test "the gap is in the design's own units" with scenarios {
   })
 }
 
+test "dashes that are exactly the gap apart are one stroke" with scenarios {
+  with_tool(() => {
+    dashes = List.filled_by(10, at => "line {4 * at},0 {4 * at + 3},0").join("\n")
+    expect run_command("-t 2s --gap 1", input: dashes).stdout.count("<path id=") == 1
+  })
+}
+
 test "too short a time is kept to, with a note" with scenarios {
   with_tool(() => {
     hurried = run_command("cross --frames 4")
