@@ -32,6 +32,13 @@ test "a tiny piece isn't jumped over, and a dot doesn't break a line" {
     == [none, 4, none, none, 1, none]
 }
 
+test "a traced line holds together, if its pieces are over 0.003 long" (extra: u8, start: u8) {
+  length = 0.0031 + F64(extra) / 10_000
+  xs = List.filled_by(4, at => 100 + F64(start) / 10_000 + F64(at) * length)
+  text = List.filled_by(3, at => "line {xs[at]},100 {xs[at + 1]},100").join("\n")
+  expect join_text(text) == [none, 2, 1, 4, 3, none]
+}
+
 test "splitting the page into crossings gives the same joins as one search of it all" (seed: u64) {
   var rng = random.new(seed)
   text = List

@@ -1,3 +1,4 @@
+import arrays
 import random
 import ./shapes { Corner, Grid, Shape, write }
 
@@ -13,6 +14,29 @@ fn lines_drawn(text: Str) -> List<List<Int>> {
 
 test "a cross of four arms is two straight strokes" {
   expect lines_drawn("line 0,0 0,-5\nline 0,0 9,0\nline 0,5 0,0\nline -9,0 0,0") == [[4, 2], [1, 3]]
+}
+
+// Directions in which a step of length 1 is a short decimal.
+const slopes = [(1.0, 0.0), (0.0, 1.0), (0.6, 0.8), (-0.8, 0.6), (0.28, -0.96)]
+
+type Length = Int where 1 <= it <= 30
+
+test "ends are joined up to the gap, or half the shorter piece, wherever they are on the page" (
+  gap: Length,
+  short: Length,
+  extra: u8,
+  neighbor: u8,
+) {
+  (x, y) = slopes[each(0..5)]
+  reach = min(F64(gap), F64(short) / 2)
+  apart = each(reach, reach + 0.01)
+  distances = [-F64(short), 0.0, apart, apart + F64(short + extra)]
+  [a, b, c, d] = arrays.map(distances, along => "{along * x},{along * y}")
+
+  // The dot changes the page's scale, and so how the ends are rounded.
+  fitted = page.fit(design.parse("line {a} {b}\nline {c} {d}\ncircle {neighbor},{neighbor} 0"))
+  expect make(fitted, fitted.length_of(F64(gap)), 100).strokes.size
+    == if apart == reach { 2 } else { 3 }
 }
 
 test "a bowl comes before its decoration, and starts at a top corner, going counterclockwise" {
