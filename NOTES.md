@@ -24,6 +24,9 @@
   two frames, and the command says so.
 - An end reaches across the gap, but no farther than half the length of the shortest piece that ends
   at the same point. So fine detail isn't joined up by accident.
+- Ends that are exactly their reach apart are joined. To allow for rounding, so may ends that are
+  farther apart by up to four millionths of the design's longer side. A piece that's shorter than
+  that may be drawn as a speck of its own.
 - The pen inks straight across the gap between two joined ends, except where it closes a loop.
 - Ends that touch are joined however sharp the corner is, and a piece's two ends may join each other.
 - Straightness goes by the directions at the very ends, to a hundredth of a degree. In a tie, the

@@ -13,8 +13,9 @@ pub const default_gap = 4.0
 
 const steps_per_page_unit = 1000.0
 
-// Two ends at the same point may be rounded to neighboring spots.
-const least_reach = 2
+// Rounding to spots can change the distance between two ends by √2 steps, and rounding a reach can
+// change that by half a step.
+const rounding_steps = 2
 
 // Whether these are two different ends, each within the other's reach.
 pub spec fn can_join(ends: [End?], a: Int, b: Int) -> Bool {
@@ -112,7 +113,7 @@ pub fn find_ends(pieces: [Piece], gap: F64) -> List<End?> {
       continue
     }
 
-    reach = to_reach(min(gap, length / 2))
+    reach = reach_of(length, gap)
     ends.push(end_of(piece.spans[0], reach))
     ends.push(end_of(piece.spans[piece.spans.size - 1].reversed(), reach))
   }
@@ -132,9 +133,13 @@ pub fn find_ends(pieces: [Piece], gap: F64) -> List<End?> {
   })
 }
 
-// A reach that's longer than the page acts the same as one that just covers it.
-fn to_reach(length: F64) -> Coordinate {
-  (length * steps_per_page_unit).round().to_int_clamped(least_reach, max_coordinate)
+// An end reaches across the gap, or half its piece's length if that's less, however it's rounded.
+fn reach_of(length: F64, gap: F64) -> Coordinate {
+  wanted = min(gap, length / 2) * steps_per_page_unit + F64(rounding_steps)
+  short_of_other_end = length * steps_per_page_unit - F64(rounding_steps)
+
+  // A reach that's longer than the page acts the same as one that just covers it.
+  min(wanted, short_of_other_end).round().to_int_clamped(rounding_steps, max_coordinate)
 }
 
 fn to_coordinate(position: F64) -> Coordinate {
