@@ -93,6 +93,31 @@ test "strokes are unbroken, and none comes after a smaller one inside its box" (
   }
 }
 
+fn polygon(corners: [Str]) -> Text {
+  List
+    .filled_by(corners.size, at => "line {corners[at]} {corners[(at + 1) % corners.size]}")
+    .join("\n")
+}
+
+test "a tile comes before a ring of three arcs that fills it" {
+  tile = polygon(["0,0", "10,0", "10,10", "0,10"])
+  strokes = lines_drawn("{tile}\narc 5,5 5 45 165\narc 5,5 5 165 285\narc 5,5 5 285 405")
+  expect strokes.map(lines => lines.sorted()) == [[1, 2, 3, 4], [5, 6, 7]]
+}
+
+test "a tile comes before a circle that fills it, even if its edge is halfway between two steps" {
+  tile = polygon(["4.7,0.2", "10.9,0.2", "10.9,6.4", "4.7,6.4"])
+  strokes = lines_drawn("{tile}\ncircle 7.8,3.3 3.1\ncircle 0,0 0\ncircle 32,32 0")
+  expect strokes[0].sorted() == [1, 2, 3, 4]
+}
+
+test "a lopsided bowl comes before a diamond that touches its lowest point" {
+  bowl = "line 0,0 0,-3\nline 0,-3 6,-3\nline 6,-3 6,3\ncurve 6,3 3,6 0,0"
+  diamond = polygon(["3,-3", "6,0", "4,4", "0,-1"])
+  expect lines_drawn("{bowl}\n{diamond}").map(lines => lines.sorted())
+    == [[1, 2, 3, 4], [5, 6, 7, 8]]
+}
+
 // One side is always over a fifth of the other, so a band's diagonal is shorter than its pot's.
 type Side = Int where 20 <= it <= 99
 type Overshoot = nothing | a_hair | a_hundredth
