@@ -39,6 +39,17 @@ test "a traced line holds together, if its pieces are over 0.003 long" (extra: u
   expect join_text(text) == [none, 2, 1, 4, 3, none]
 }
 
+test "the last digits of the arithmetic don't change an end's spot or heading" (steps: u16) {
+  // Both are halfway between two steps.
+  (position, degrees) = (100 + (F64(steps) + 0.5) / 1000, (F64(steps) + 0.5) / 100)
+  ends = [-1e-11, 1e-11].map(noise => {
+    (start, radians) = (geometry.point(position + noise, 100), (degrees + noise).to_radians())
+    end_of(Span.line(start, start + geometry.point(radians.cos(), radians.sin()) * 50), 9)
+  })
+
+  expect ends[0] == ends[1]
+}
+
 test "splitting the page into crossings gives the same joins as one search of it all" (seed: u64) {
   var rng = random.new(seed)
   text = List
