@@ -25,7 +25,7 @@ test "a circle starts and ends at its top" {
 
 test "an arc covers the angles between its two, whichever comes first" {
   expect only_piece("arc 0,0 5 30 200") == only_piece("arc 0,0 5 200 30")
-  expect only_piece("arc 0,0 5 152.2 512.2").spans.size == 4
+  expect only_piece("arc 0,0 5 152.2 512.2").spans.size == 5  // It has four cuts.
   expect only_piece("arc 0,0 5 10 10").spans.size == 1
 }
 

@@ -10,6 +10,10 @@ pub fn distance(a: Point, b: Point) -> F64 { (b - a).length() }
 // Returns exactly `a` if both points are the same, so a dot never grows by rounding.
 pub fn between(a: Point, b: Point, share: F64) -> Point { a + (b - a) * share }
 
+// Rounds a measurement. The first rounding drops the arithmetic's noise, which could otherwise tip
+// two equal ones to different sides of a half.
+pub fn nearest_step(steps: F64) -> F64 { steps.round_to(3).round() }
+
 pub fn polyline_length(points: [Point]) -> F64 {
   var length = 0.0
   for at in 1..points.size { length += distance(points[at - 1], points[at]) }
@@ -83,6 +87,33 @@ pub fn Span.direction_at_start(self) -> Point {
   toward.normalize_or_zero()
 }
 
+// Returns the span's ends, and each point where it turns back, across or down. The box around those
+// is the box around the span.
+pub fn Span.outermost(self) -> List<Point> {
+  var points: List<Point> = [@start, @end]
+  if @is_line() { return points }
+
+  (first, middle, last) = (@start_handle - @start, @end_handle - @start_handle, @end - @end_handle)
+  for t in standstills(first.x, middle.x, last.x) + standstills(first.y, middle.y, last.y) {
+    points.push(@at(t))
+  }
+
+  points
+}
+
+// Returns each t between 0 and 1 at which a coordinate stands still, given how much it changes from
+// each control to the next. Its speed goes as a t² + 2 b t + c.
+fn standstills(first: F64, middle: F64, last: F64) -> List<F64> {
+  (a, b, c) = (first - 2 * middle + last, middle - first, first)
+  discriminant = b * b - a * c
+  if discriminant < 0 { return [] }
+
+  // This form stays accurate where a is almost 0, as it is for a curve with one control point. A
+  // division by 0 gives no number between 0 and 1.
+  q = if b < 0 { discriminant.sqrt() - b } else { -discriminant.sqrt() - b }
+  [q / a, c / q].filter(t => 0 < t < 1)
+}
+
 // The same spans, drawn from the other end.
 pub fn reversed(spans: [Span]) -> List<Span> { spans.reversed().map(span => span.reversed()) }
 
@@ -104,26 +135,33 @@ pub fn flatten(spans: [Span]) -> List<Point> {
   points
 }
 
-// Returns part of a circle, as spans of at most a quarter turn each. Angles are in degrees,
-// clockwise from three o'clock.
+// In degrees. A span that's any shorter would have no clear direction.
+const least_sweep = 0.001
+
+// Returns part of a circle. Angles are in degrees, clockwise from three o'clock.
+//
+// A span bulges a little between its ends. So the arc is cut at the circle's top, bottom and sides,
+// which keeps its box true.
 pub fn arc(center: Point, radius: F64, from: F64, sweep: F64) -> List<Span> {
   require 0.0 <= sweep <= 360.0
 
-  count = max((sweep / 90.0).ceil().to_int(0, 4) else panic("a turn has four quarters"), 1)
-  step = sweep / F64(count)
-  handle = radius * 4.0 / 3.0 * (step.to_radians() / 4.0).tan()
-  List.filled_by(count, index => {
-    outward_at_start = direction(from + step * F64(index))
-    outward_at_end = direction(from + step * F64(index + 1))
-    start = center + outward_at_start * radius
-    end = center + outward_at_end * radius
-    Span {
-      start,
-      start_handle: start + outward_at_start.perpendicular() * handle,
-      end_handle: end - outward_at_end.perpendicular() * handle,
-      end,
-    }
-  })
+  start = from.floor_mod(360.0)
+  end = start + sweep
+  quarters = List.filled_by(8, quarter => 90 * F64(quarter))
+  cuts = [start] + quarters.filter(at => start + least_sweep < at < end - least_sweep) + [end]
+  List.filled_by(cuts.size - 1, at => arc_span(center, radius, cuts[at], cuts[at + 1]))
+}
+
+fn arc_span(center: Point, radius: F64, from: F64, to: F64) -> Span {
+  handle = radius * 4.0 / 3.0 * ((to - from).to_radians() / 4.0).tan()
+  (outward_at_start, outward_at_end) = (direction(from), direction(to))
+  (start, end) = (center + outward_at_start * radius, center + outward_at_end * radius)
+  Span {
+    start,
+    start_handle: start + outward_at_start.perpendicular() * handle,
+    end_handle: end - outward_at_end.perpendicular() * handle,
+    end,
+  }
 }
 
 fn direction(degrees: F64) -> Point {

@@ -143,16 +143,18 @@ fn reach_of(length: F64, gap: F64) -> Coordinate {
 }
 
 fn to_coordinate(position: F64) -> Coordinate {
-  (position * steps_per_page_unit).round().to_int(0, max_coordinate) else panic("it's on the page")
+  steps = geometry.nearest_step(position * steps_per_page_unit)
+  steps.to_int(0, max_coordinate) else panic("it's on the page")
 }
 
 fn end_of(span: Span, reach: Coordinate) -> End {
   outward = span.direction_at_start()
-  angle = outward.y.atan2(outward.x).to_degrees() / 360 * F64(full_turn)
+  degrees = outward.y.atan2(outward.x).to_degrees().floor_mod(360.0)
+  angle = geometry.nearest_step(degrees / 360 * F64(full_turn))
   End {
     spot: Spot { x: to_coordinate(span.start.x), y: to_coordinate(span.start.y) },
     reach,
-    heading: (angle.round().to_int() else panic("an angle is finite")).floor_mod(full_turn),
+    heading: (angle.to_int() else panic("an angle is finite")).floor_mod(full_turn),
     curl: curl_at_start(span, outward),
   }
 }

@@ -2,7 +2,7 @@
 part proofs/plan
 
 import ./design { Piece }
-import ./geometry { Bounds, Point }
+import ./geometry { Bounds, Point, Span }
 import ./joins
 import ./order { Figure, Footprint, Rect, Visit }
 import ./pace { Pace, Time }
@@ -160,8 +160,8 @@ fn figure_of(pieces: [Piece], partners: [Size?], stroke: Stroke) -> Figure {
 }
 
 fn measure(pieces: [Piece], stroke: Stroke, is_loop: Bool) -> Figure {
-  polyline = geometry.flatten(stroke.spans(pieces))
-  Figure { box: box_around(polyline), area: if is_loop { area_inside(polyline) } else { none } }
+  spans = stroke.spans(pieces)
+  Figure { box: box_around(spans), area: if is_loop { area_inside(spans) } else { none } }
 }
 
 // A hand starts a closed shape near its top, at a corner if it has one, and goes counterclockwise.
@@ -192,8 +192,8 @@ fn is_corner(pieces: [Piece], end: Size, partner: Size) -> Bool {
 
 fn position(pieces: [Piece], end: Size) -> Point { strokes.spans_from(pieces, end)[0].start }
 
-fn box_around(polyline: [Point]) -> Rect {
-  Bounds { low, high } = Bounds.around(polyline)
+fn box_around(spans: [Span]) -> Rect {
+  Bounds { low, high } = Bounds.around(spans.flat_map(span => span.outermost()))
   Rect {
     left: hundredths(low.x),
     top: hundredths(low.y),
@@ -202,13 +202,12 @@ fn box_around(polyline: [Point]) -> Rect {
   }
 }
 
-// In square hundredths. The first rounding drops the arithmetic's noise, which could otherwise tip
-// two equal areas to different sides of a half.
-fn area_inside(polyline: [Point]) -> Size {
-  area = geometry.signed_area(polyline).abs() * 10_000
-  area.round_to(3).round().to_int() else panic("it's on the page")
+// In square hundredths.
+fn area_inside(spans: [Span]) -> Size {
+  area = geometry.signed_area(geometry.flatten(spans)).abs()
+  geometry.nearest_step(area * 10_000).to_int() else panic("it's on the page")
 }
 
 fn hundredths(length: F64) -> i32 {
-  i32((length * 100).round().to_int() else panic("it's on the page"))
+  i32(geometry.nearest_step(length * 100).to_int() else panic("it's on the page"))
 }

@@ -82,7 +82,7 @@ test "strokes are unbroken, and none comes after a smaller one inside its box" (
       expect geometry.distance(spans[at - 1].end, spans[at].start) < 4.01
     }
 
-    box = Bounds.around(geometry.flatten(spans))
+    box = Bounds.around(spans.flat_map(span => span.outermost()))
     for other in earlier {
       is_inside = box.low.min(other.low) == box.low and box.high.max(other.high) == box.high
       margin = (other.low - box.low).max(box.high - other.high).max_abs_component()
