@@ -118,6 +118,10 @@ test "a lopsided bowl comes before a diamond that touches its lowest point" {
     == [[1, 2, 3, 4], [5, 6, 7, 8]]
 }
 
+test "a stroke waits for a neighbor that's exactly half as big again" {
+  expect lines_drawn("line 0,0 7,0\nline 0,21 4,21\nline 0,21.5 6,21.5") == [[1], [3], [2]]
+}
+
 // One side is always over a fifth of the other, so a band's diagonal is shorter than its pot's.
 type Side = Int where 20 <= it <= 99
 type Overshoot = nothing | a_hair | a_hundredth
