@@ -12,6 +12,12 @@ fn lines_drawn(text: Str) -> List<List<Int>> {
   plan.strokes.map(stroke => stroke.entries.map(end => plan.page.pieces[end / 2].line_number))
 }
 
+// Measures one piece, as an open stroke of its own.
+fn figure_on(fitted: Page, line_number: Int) -> Figure {
+  at = fitted.pieces.find_where(one => one.line_number == line_number) else panic("it's a piece")
+  measure(fitted.pieces, Stroke { entries: [2 * at] }, false)
+}
+
 test "a cross of four arms is two straight strokes" {
   expect lines_drawn("line 0,0 0,-5\nline 0,0 9,0\nline 0,5 0,0\nline -9,0 0,0") == [[4, 2], [1, 3]]
 }
@@ -120,6 +126,25 @@ test "a lopsided bowl comes before a diamond that touches its lowest point" {
 
 test "a stroke waits for a neighbor that's exactly half as big again" {
   expect lines_drawn("line 0,0 7,0\nline 0,21 4,21\nline 0,21.5 6,21.5") == [[1], [3], [2]]
+}
+
+test "a neighbor is a detail up to two thirds the size and a tenth away, at any scale" (
+  unit: Length,
+  shift: u8,
+  dot: u8,
+) {
+  (too_big, too_far) = each((0.0, 0.0), (0.05, 0.0), (0.0, 0.05))
+  (size, left, top) = (F64(unit) * 3, F64(shift), F64(shift) + F64(unit) * 0.3 + too_far)
+
+  // The dot changes the page's scale, and so how the boxes are rounded.
+  fitted = page.fit(design.parse("""
+    line {shift},{shift} {left + size},{shift}
+    line {left},{top} {left + size / 1.5 + too_big},{top}
+    circle {dot},{dot} 0
+    """))
+
+  expect order.is_outline_of(figure_on(fitted, 1), figure_on(fitted, 2))
+    == (too_big == 0 and too_far == 0)
 }
 
 // One side is always over a fifth of the other, so a band's diagonal is shorter than its pot's.
@@ -240,9 +265,7 @@ test "a stroke's box and area are measured as they are on the grid" (tour: Tour)
 // The box of a design's first piece, on a page that's 64 square. An edge at an odd tenth is then
 // halfway between two steps.
 fn box_of(piece: Str) -> Rect {
-  fitted = page.fit(design.parse("{piece}\ncircle 0,0 0\ncircle 64,64 0"))
-  at = fitted.pieces.find_where(one => one.line_number == 1) else panic("no piece is lost")
-  measure(fitted.pieces, Stroke { entries: [2 * at] }, false).box
+  figure_on(page.fit(design.parse("{piece}\ncircle 0,0 0\ncircle 64,64 0")), 1).box
 }
 
 // Whether each edge is the step that's nearest to the outermost of these points, on that page.
