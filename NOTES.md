@@ -42,8 +42,8 @@
   the one that encloses more area is the outline. Of two open ones, or two equal areas, neither is.
 - A stroke's area is the size of its signed (shoelace) area. So if it crosses itself, a part that it
   goes round twice counts twice, and parts that it goes round in opposite directions cancel.
-- Boxes are measured in steps of 1/100,000 of the design's longer side. A box may stick out one step
-  more, so that rounding never refuses an overshoot of exactly a hundredth.
+- Boxes are measured in steps of 1/100,000 of the design's longer side. The limits above allow a step
+  for rounding, so exactly 1.5 times, exactly a tenth and exactly a hundredth all count.
 - The biggest stroke that has no outline is first. The details of the latest outline come next,
   nearest first, and then whatever else is nearest.
 - An open stroke starts at the end nearer to the pen. A closed one starts at its highest corner, or

@@ -36,8 +36,10 @@ fn Rect.gap_to(self, other: Rect) -> Int {
 }
 
 // Whether this box is at least half as big again, and comes within a tenth of its own size.
+// Rounding may have changed each of these lengths by a step.
 fn Rect.looms_over(self, other: Rect) -> Bool {
-  2 * @size() >= 3 * other.size() and 10 * @gap_to(other) <= @size()
+  size = @size() + 1
+  2 * size >= 3 * (other.size() - 1) and 10 * (@gap_to(other) - 1) <= size
 }
 
 // All that decides whether a stroke is an outline. An open stroke has no area.
@@ -80,12 +82,19 @@ pub fn is_outline_of(outline: Figure, detail: Figure) -> Bool {
   spec is_fuller = outline.box == detail.box
     and outline.area is some(area)
     and not (detail.area is some(detail_area) and detail_area >= area)
-  spec has_room = outline.box.corner_to_corner() > detail.box.corner_to_corner()
-    and outline.box.holds(detail.box, size / 100 + 1)
-  spec is_big_neighbor = size > 0
-    and 2 * size >= 3 * detail.box.longer_side()
-    and outline.box.reaches(detail.box, size / 10)
-  claim result == (is_fuller or has_room or is_big_neighbor) by {
+  spec is_longer = outline.box.corner_to_corner() > detail.box.corner_to_corner()
+  spec has_room = is_longer and outline.box.holds(detail.box, size / 100 + 1)
+  spec is_big_neighbor = is_longer
+    and 2 * (size + 1) >= 3 * (detail.box.longer_side() - 1)
+    and outline.box.reaches(detail.box, (size + 1) / 10 + 1)
+  claim result == (is_fuller or has_room or is_big_neighbor)
+
+  // A stroke waits for any near neighbor that's half as big again, whatever their shapes.
+  claim if size > 0
+      and 2 * size >= 3 * detail.box.longer_side()
+      and outline.box.reaches(detail.box, size / 10) {
+    result
+  } by {
     // A small neighbor has the shorter diagonal, since that's at most √2 times its box's size.
     prove outline.box.corner_to_corner() >= size * size
     prove detail.box.corner_to_corner() <= 2 * detail.box.longer_side() * detail.box.longer_side()
@@ -109,7 +118,7 @@ pub fn is_outline_of(outline: Figure, detail: Figure) -> Bool {
 
   // A stroke never waits for one that's far away, or for one that's plainly smaller.
   claim if result {
-    outline.box.reaches(detail.box, size / 10 + 1)
+    outline.box.reaches(detail.box, size / 10 + 2)
       and 100 * detail.box.longer_side() <= 102 * size + 200
   }
 

@@ -20,9 +20,13 @@ test "what counts as an outline" {
   expect is_outline_of(outline, square(1, 1, 299).figure)
   expect is_outline_of(outline, square(330, 0, 200).figure)
   expect is_outline_of(outline, square(0, -30, 0).figure)
-  expect not is_outline_of(outline, square(331, 0, 200).figure)
-  expect not is_outline_of(outline, square(0, -31, 0).figure)
-  expect not is_outline_of(outline, square(330, 0, 201).figure)
+
+  // Rounding may have added one step, but not two.
+  expect is_outline_of(outline, square(331, 0, 201).figure)
+  expect is_outline_of(outline, square(0, -31, 0).figure)
+  expect not is_outline_of(outline, square(332, 0, 200).figure)
+  expect not is_outline_of(outline, square(0, -32, 0).figure)
+  expect not is_outline_of(outline, square(330, 0, 202).figure)
   expect not is_outline_of(outline, outline)
 }
 
