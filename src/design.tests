@@ -10,6 +10,10 @@ test "comments, blank lines and a byte-order mark are skipped, and lines keep th
   expect parse("# nothing\n").is_empty()
 }
 
+test "a comment ends at a lone carriage return" {
+  expect parse("line 0,0 9,0 # rim\rline 2,5 7,5 # foot\r").size == 2
+}
+
 test "a curve has one control point or two" {
   expect only_piece("curve 0,0 3,6 6,0").spans
     == [Span.quadratic(point(0, 0), point(3, 6), point(6, 0))]
