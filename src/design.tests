@@ -1,3 +1,5 @@
+import ./shapes { Shape }
+
 fn only_piece(text: Str) -> Piece {
   [piece] = parse(text) else panic("expected one piece")
   piece
@@ -12,6 +14,29 @@ test "comments, blank lines and a byte-order mark are skipped, and lines keep th
 
 test "a comment ends at a lone carriage return" {
   expect parse("line 0,0 9,0 # rim\rline 2,5 7,5 # foot\r").size == 2
+}
+
+table Ending | text: Str {
+  lf         | "\n"
+  cr_lf      | "\r\n"
+  cr         | "\r"
+}
+
+test "each piece is read with its line's number, however lines end and whatever comments say" (
+  rows: List<(Shape?, Text, Ending)>,
+) {
+  var text = "", expected = List<Piece>()
+  for index, (maybe, remark, ending) in rows {
+    if maybe is some(shape) {
+      written = shapes.write(shape, false)
+      text.add(written)
+      expected.push(Piece { ..only_piece(written), line_number: index + 1 })
+    }
+
+    text.add("#{remark.replace("\n", " ").replace("\r", " ")}{ending.text}")
+  }
+
+  expect parse(text) == expected
 }
 
 test "a curve has one control point or two" {
