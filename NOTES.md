@@ -51,6 +51,7 @@
 - The pen's arrival and its exit count as lifts, so they're inside the running time.
 - `--time` is rounded to the nearest frame. The frame rate is a whole number from 1 to 1,000, there
   are fewer than 2^32 frames, and the ink is at most 200 wide, so that it fits in the margins.
+- A line of a design ends with LF, CR LF or CR alone.
 - A number in a design can't be beyond ±1e300, and an empty design is refused.
 - `--out` is refused if it names the design's own file, even one that's read by `< FILE`. The command
   can't tell which file a pipe's text came from.

@@ -24,7 +24,8 @@ const separators = ascii_set(" \t,")
 
 pub fn parse(text: Str) -> List<Piece> {
   var pieces = List<Piece>()
-  for index, line in text.trim_prefix("\u{feff}").lines() {
+  with_line_feeds = text.trim_prefix("\u{feff}").replace("\r\n", "\n").replace("\r", "\n")
+  for index, line in with_line_feeds.lines() {
     line_number = index + 1
     (content, _comment) = line.cut('#')
     words = content.split_in(separators).filter(word => not word.is_empty())
