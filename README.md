@@ -7,8 +7,9 @@ before the details inside or near them. The pen slows at corners and lifts betwe
     stet build -o tmp/selfdraw
     tmp/selfdraw examples/pots.txt --time 30s -o tmp/pots.svg
 
-Open tmp/pots.svg in a browser. It plays once, fills the window, and ends on the finished drawing.
-To put it in a video, record the window, or use it as a browser source.
+Open tmp/pots.svg in a browser. It plays once, and ends on the finished drawing. It's scaled to fit
+the window, and the paper keeps the design's shape. To put it in a video, record the window, or use
+it as a browser source.
 
 ## Designs
 A design is a text file with one piece on each line. Use any units, since it's scaled to fit. y
@@ -21,6 +22,9 @@ grows downward, commas count as spaces, and `#` starts a comment.
 | `arc 5,0 5 0 180` | a center, a radius, and two angles in degrees, clockwise from three o'clock |
 | `circle 5,2 1` | a center and a radius |
 
+An arc covers the angles between its two, whichever comes first. For a short one across three
+o'clock, write `350 370` or `-10 10`, and not `350 10`.
+
 ## Outlines
 A pot comes before its band, a tile before its diagonals, and a plate's rim before its spokes. But
 `selfdraw` goes by the box around each stroke, and boxes can only guess at what's an outline.
@@ -29,6 +33,7 @@ NOTES.md has the exact rules.
   sticks out farther can still come first.
 - So can one that sticks out less, if that gives its box the longer diagonal. That happens with a
   band that overshoots a very flat dish, or a diagonal that overshoots its tile's corners.
+- If a pot's sides don't touch each other, they're separate strokes, and a band can come between them.
 - Where two boxes are the same, a closed stroke comes before an open one, and more area before less.
   In a stroke that crosses itself, a part that it goes round twice counts twice, and the two halves
   of a figure of eight cancel.
@@ -39,8 +44,8 @@ NOTES.md has the exact rules.
 | `--time 30s` or `--frames 900` | the running time. One of the two is needed |
 | `--fps 30` | frames a second |
 | `-o FILE` | where to save. Otherwise it prints |
-| `--gap DISTANCE` | how far apart two ends can be and still touch, in the design's units. It's 0.4% of the design's longer side by default |
-| `--ink COLOR`, `--paper COLOR` | any CSS color. `--paper transparent` suits an overlay |
+| `--gap DISTANCE` | how far apart two ends can be and still touch, in the design's units. It's 0.4% of the design's longer side by default. An end reaches no farther than half its piece's length |
+| `--ink COLOR`, `--paper COLOR` | a CSS color, such as `navy` or `#5a2e1b`. `--paper transparent` suits an overlay |
 | `--width 4` | the ink's width, in thousandths of the design's longer side |
 | `--plan` | list the strokes and their frames, in place of the SVG |
 
@@ -58,14 +63,16 @@ It exits with 1 for a mistake in the design, 2 for a wrong option or a file that
 3 if it can't save.
 
 There's no limit on a design's size, but the time grows with the square of the number of strokes,
-and of ends at one crossing. 10,000 strokes take about a second, and 60,000 about half a minute.
+and of ends at one crossing. 10,000 strokes take about a second, and 60,000 about half a minute. A
+very wide `--gap` is slow too: up to 20 seconds for 100,000 pieces.
 
 ## What's proved
 The proofs start from the pieces that were read, and stop at the plan that the SVG is written from.
 - Every piece is in exactly one stroke, once.
 - Anywhere on the page, two ends that touch are only left apart if one of them was joined to
   something at least as straight. Ends that don't touch are never joined. Measuring each end's
-  position, direction and reach is only tested, and so is how a tie is settled.
+  position, direction and reach is only tested. So is how a tie is settled, and which pieces are
+  dots, which join nothing.
 - A stroke only goes from one piece to another where they're joined. It runs from one loose end to
   another, or all the way round a loop, so the pen lifts at no other join.
 - No stroke is drawn before its outline. What counts as an outline is just what NOTES.md says,
@@ -86,6 +93,7 @@ The proofs start from the pieces that were read, and stop at the plan that the S
 
 ## What's only tested
 - Reading the pieces from the file, scaling them to the page, and turning `--time` into frames.
+- `--out` never replaces the design, whether it's named, linked to or read by `< FILE`.
 - The pen slows at corners, and a stroke's time suits its length and its bends.
 - Which of the ready strokes comes next, and where it starts. The order is compared with a slow
   model of the rules.
