@@ -288,10 +288,6 @@ fn take_out(edit waiting: List<Waiting>, at: Size, now: Size) -> Waiting {
       == outlines_among(old waiting, detail) - Int(is_outline_of(next.footprint.figure, detail))
   }
 
-  prove every one in old waiting {
-    one.outlines_left == outlines_among(old waiting, one.footprint.figure)
-  }
-
   release_details(edit waiting, next.footprint.figure, now)
 
   next

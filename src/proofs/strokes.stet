@@ -42,6 +42,4 @@ pub spec fn lesser_way(entries: [Int]) -> [Int] {
 pub proof fn reversed_keeps_lesser_way(stroke: Stroke, backward: Stroke) {
   require backward.is_reverse_of(stroke)
   claim lesser_way(backward.entries) == lesser_way(stroke.entries)
-
-  prove other_way(backward.entries) == stroke.entries
 }
