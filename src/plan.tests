@@ -1,4 +1,3 @@
-import arrays
 import random
 import ./shapes { Corner, Grid, Shape, write }
 
@@ -37,7 +36,7 @@ test "ends are joined up to the gap, or half the shorter piece, wherever they ar
   reach = min(F64(gap), F64(short) / 2)
   apart = each(reach, reach + 0.01)
   distances = [-F64(short), 0.0, apart, apart + F64(short + extra)]
-  [a, b, c, d] = arrays.map(distances, along => "{along * x},{along * y}")
+  [a, b, c, d] = distances.map(along => "{along * x},{along * y}") else panic("there are four")
 
   // The dot changes the page's scale, and so how the ends are rounded.
   fitted = page.fit(design.parse("line {a} {b}\nline {c} {d}\ncircle {neighbor},{neighbor} 0"))
