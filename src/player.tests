@@ -1,6 +1,6 @@
 // Reads an SVG back, so that tests can see what it shows without a browser. It knows just the
 // elements that svg.stet writes, one on each line. test/play.py asks a real browser.
-import ./geometry { Point, Span, point }
+import ./geometry { Bounds, Point, Span, point }
 
 // Times are in microseconds. Each key is a share of the duration, and the value then.
 pub data Animation { begin: Int, end: Int, keys: List<(F64, Point)> }
@@ -55,6 +55,31 @@ pub fn read(svg: Str) -> Film {
   }
 
   film
+}
+
+// The part of the plane that's in a window of this size. The view box is scaled to fit, and
+// centered.
+pub fn seen_in(svg: Str, window: Point) -> Bounds {
+  root = svg.lines()[0]
+  expect root.count("=") == 2  // Beside the namespace, a size or an alignment would change this.
+  [x, y, width, height] =
+    attribute(root, "viewBox").words().map(read_number) else panic("it isn't a box")
+  center = point(x + width / 2, y + height / 2)
+  half = window * max(width / window.x, height / window.y) / 2
+  Bounds { low: center - half, high: center + half }
+}
+
+// All that's under the ink is one rectangle that never changes, so it's one shade at all times.
+pub fn paper(svg: Str) -> Bounds {
+  [_root, style, rect] = svg.cut_text(`<g id="ink"`).0.lines() else panic("there's more to it")
+  expect style.starts_with("<style>") and rect.starts_with("<rect ") and rect.ends_with("/>")
+  low = point(length_in(rect, "x"), length_in(rect, "y"))
+  Bounds { low, high: low + point(length_in(rect, "width"), length_in(rect, "height")) }
+}
+
+// As in a browser, a length that's left out is 0.
+fn length_in(element: Str, name: Str) -> F64 {
+  if element.contains(" {name}=") { read_number(attribute(element, name)) } else { 0 }
 }
 
 // The share of the path that shows. Outside its animation, a path has no dashes.

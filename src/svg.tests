@@ -1,5 +1,6 @@
 import random
 import ./design
+import ./geometry { Bounds }
 import ./joins
 import ./page
 import ./player { Film, attribute, microseconds }
@@ -134,6 +135,27 @@ test "the paths draw every piece once, and nothing else but the gaps between the
     expect is_between_pieces
       and span.is_line()
       and 0 < geometry.distance(span.start, span.end) < 4.02
+  }
+}
+
+fn is_inside(inner: Bounds, outer: Bounds) -> Bool {
+  inner.low.min(outer.low) == outer.low and inner.high.max(outer.high) == outer.high
+}
+
+type Stretch = Int where 1 <= it <= 20
+
+test "in a window of any shape, the paper reaches every edge, and all the ink is in view" (
+  first: Shape,
+  rest: List<Shape>,
+  across: Stretch,
+  down: Stretch,
+) {
+  svg = svg_for(([first] + rest.first_items(4)).map(one => shapes.write(one, false)).join("\n"), 9)
+  drawn = Bounds.around(player.read(svg).paths.flat_map(path => geometry.flatten(path.spans)))
+  for window in [point(F64(across), F64(down)), point(20, 1), point(1, 20)] {
+    seen = player.seen_in(svg, window)
+    expect is_inside(seen, player.paper(svg))
+    expect is_inside(drawn, seen)
   }
 }
 
