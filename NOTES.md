@@ -14,8 +14,6 @@
 - **Should lines that run side by side be joined?** Their ends touch if they're within the gap, so
   fine hatching is joined up, with ink across the ends. That shows with a thin `--width` or a wide
   `--gap`. `--gap 0` avoids it. Ends could instead be joined across a gap only if they face each other.
-- **Should the paper fill the window?** It has the design's shape, so a recording of a wider or
-  taller window has white bars. The paper could instead reach to the window's edges.
 
 ## Rules that must always hold
 1. Every piece of my design is drawn, and none is drawn twice.
@@ -28,6 +26,7 @@
 6. The pen slows at corners, and lifts between strokes.
 7. The order in which I list the pieces makes no difference to the animation.
 8. Strokes never wait for each other in a ring.
+9. The paper fills the window, and the whole drawing is in view.
 
 ## Other rules
 - No piece is cut where something meets its middle. It carries straight on.

@@ -7,9 +7,12 @@ before the details inside or near them. The pen slows at corners and lifts betwe
     stet build -o tmp/selfdraw
     tmp/selfdraw examples/pots.txt --time 30s -o tmp/pots.svg
 
-Open tmp/pots.svg in a browser. It plays once, and ends on the finished drawing. It's scaled to fit
-the window, and the paper keeps the design's shape. To put it in a video, record the window, or use
-it as a browser source.
+Open tmp/pots.svg in a browser. It plays once, and ends on the finished drawing. To put it in a
+video, record the window, or use it as a browser source.
+
+The drawing is centered and scaled to fit. The paper fills any window that's up to 20 times as wide
+as it's tall, or as tall as it's wide. A viewer that doesn't animate shows the finished drawing on
+its paper.
 
 ## Designs
 A design is a text file with one piece on each line. Use any units, since it's scaled to fit. y
@@ -45,7 +48,7 @@ NOTES.md has the exact rules.
 | `--fps 30` | frames a second |
 | `-o FILE` | where to save. Otherwise it prints |
 | `--gap DISTANCE` | how far apart two ends can be and still touch, in the design's units. It's 0.4% of the design's longer side by default. An end reaches no farther than half its piece's length |
-| `--ink COLOR`, `--paper COLOR` | a CSS color, such as `navy` or `#5a2e1b`. `--paper transparent` suits an overlay |
+| `--ink COLOR`, `--paper COLOR` | a CSS color, such as `navy` or `#5a2e1b`. `--paper transparent` leaves the whole window clear, for an overlay |
 | `--width 4` | the ink's width, in thousandths of the design's longer side |
 | `--plan` | list the strokes and their frames, in place of the SVG |
 
@@ -107,6 +110,10 @@ The proofs start from the pieces that were read, and stop at the plan that the S
   time in Chromium, and checks the ink and the pen at every half frame. Only that script checks that
   nothing shows while the file loads, and it's skipped where there's no Chromium. No other browser
   has been tried.
+- The paper fills the window, and the whole drawing is in view. src/svg.tests works that out for
+  generated designs and windows. test/paper.py checks pictures of Chromium's window, with solid,
+  half-transparent and transparent paper, and with the animations taken out. It's skipped where
+  there's no Chromium too.
 - That the whole command finishes without a panic, on awkward numbers and on up to 100,000 pieces.
 
 Some steps also check as they run that their numbers make sense, such as that a point is on the

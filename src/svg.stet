@@ -19,7 +19,7 @@ pub fn render(plan: Plan, style: Style) -> Text {
   var svg = """
     <svg xmlns="http://www.w3.org/2000/svg" viewBox="0 0 {width} {height}">
     <style>@supports (animation-name: none) \{ #ink \{ visibility: hidden } }</style>
-    <rect width="{width}" height="{height}" fill="{style.paper}"/>
+    {paper(plan.page.size, style.paper)}
     <g id="ink" fill="none" stroke="{style.ink}" stroke-width="{style.width}" stroke-linecap="round" stroke-linejoin="round">
 
     """
@@ -43,6 +43,18 @@ pub fn render(plan: Plan, style: Style) -> Text {
   svg.add(pen_moves)
   svg.add("</g>\n</svg>\n")
   svg
+}
+
+// The paper fills a window that's up to this many times as wide as it's tall, or the reverse.
+const longest_window = 20.0
+
+// A viewer centers the page in its window, and also shows what lies beside the page. So the paper
+// reaches far past it. A CSS background would do in a browser, but not in every viewer.
+fn paper(page_size: Point, color: Color) -> Text {
+  reach = page_size.max_abs_component() * longest_window / 2
+  corner = number(-reach)
+  (width, height) = (number(page_size.x + 2 * reach), number(page_size.y + 2 * reach))
+  "<rect x=\"{corner}\" y=\"{corner}\" width=\"{width}\" height=\"{height}\" fill=\"{color}\"/>"
 }
 
 // The path is hidden until its turn, since a round cap shows even with no length. Then its one dash
