@@ -100,6 +100,18 @@ test "a bad request exits with 2, and a failed save with 3" with scenarios {
   })
 }
 
+const plain_pot = "line 0,0 12,0\nline 12,0 12,8\nline 12,8 0,8\nline 0,8 0,0\n"
+
+test "a design that's piped in isn't saved over" with scenarios {
+  with_tool(() => {
+    write_file("pot.txt", plain_pot)
+    expect run_command("-t 2s -o pot.txt", input: plain_pot)
+      == refusal(2, "--out would overwrite the design")
+    expect read_file("pot.txt") == plain_pot
+    expect_strokes(plain_pot.lines(), ["lines 4 3 2 1"])
+  })
+}
+
 test "the plan lists each stroke's pieces by their lines, and each move's frames" with scenarios {
   with_tool(() => {
     expect run_command("cross --frames 60 --plan").stdout.lines() == [
