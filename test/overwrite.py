@@ -1,35 +1,66 @@
 #!/usr/bin/env python3
-"""Checks that a design is never saved over. A simulated standard input can't be a file."""
+"""Checks that a design is never saved over, with real links, pipes and redirections."""
 import os
 import pathlib
 import subprocess
 
 DESIGN = "line 0,0 9,0\n"
-design, twin = pathlib.Path("design"), pathlib.Path("twin")
+REFUSED = (2, "selfdraw: --out would overwrite the design\n")
+design, twin, other = pathlib.Path("design"), pathlib.Path("twin"), pathlib.Path("other")
 design.write_text(DESIGN)
+twin.write_text(DESIGN)
 os.symlink("design", "soft")
 os.link("design", "hard")
 os.symlink("loop", "loop")
+os.mkfifo("pipe")
 NAMES = ["design", "./design", os.path.abspath("design"), "soft", "hard"]
 
+# The ways to read the design that $1 names.
+WAYS = [
+    'selfdraw "$1"',
+    'selfdraw < "$1"',
+    'selfdraw - < "$1"',
+    'selfdraw /dev/stdin < "$1"',
+    'selfdraw <> "$1"',
+    'cat "$1" | selfdraw',
+    'cat "$1" | selfdraw /dev/stdin',
+    'selfdraw <(cat "$1")',
+]
 
-def selfdraw(operands, stdin_name, out):
-    with open(stdin_name) as stdin:
-        command = [os.environ["PROGRAM"], *operands, "-t", "2s", "-o", out]
-        return subprocess.run(command, stdin=stdin, capture_output=True, text=True)
+
+def selfdraw(way, name, out):
+    script = f'out=$2; selfdraw() {{ timeout 60 "$PROGRAM" "$@" -t 2s -o "$out"; }}; {way}'
+    command = ["bash", "-c", script, "bash", name, out]
+    return subprocess.run(command, stdin=subprocess.DEVNULL, capture_output=True, text=True)
 
 
-for name in NAMES:
-    for way in [([name], os.devnull), ([], name), (["-"], name), (["/dev/stdin"], name)]:
-        for out in NAMES:
-            done = selfdraw(*way, out)
-            assert design.read_text() == DESIGN, f"the design is lost by {way} with -o {out}"
-            assert (done.returncode, done.stderr) == (2, "selfdraw: --out would overwrite the design\n")
+SVG = selfdraw(WAYS[0], "design", "-").stdout
+assert SVG.startswith("<svg")
 
-        # Any other file is replaced, even one with the same text.
-        twin.write_text(DESIGN)
-        assert selfdraw(*way, "twin").returncode == 0
-        assert twin.read_text() == selfdraw(*way, "-").stdout and twin.read_text().startswith("<svg")
+for way in WAYS:
+    for name in NAMES:
+        for out in [*NAMES, "twin"]:
+            done = selfdraw(way, name, out)
+            assert pathlib.Path(out).read_text() == DESIGN, f"the design is lost by {way} with -o {out}"
+            assert (done.returncode, done.stderr) == REFUSED
+
+        # Any other file is replaced.
+        other.write_text(DESIGN.replace("9", "8"))
+        assert selfdraw(way, name, "other").returncode == 0
+        assert other.read_text() == selfdraw(way, name, "-").stdout == SVG
 
         # An output that can't even be looked at is a failed save.
-        assert selfdraw(*way, "loop").returncode == 3, f"the wrong exit code by {way}"
+        assert selfdraw(way, name, "loop").returncode == 3, f"the wrong exit code by {way}"
+
+    # Nothing is read from a named pipe, even if the design is waiting in it.
+    with open("pipe", "r+b", buffering=0) as pipe:
+        pipe.write(DESIGN.encode())
+        assert selfdraw(way, "design", "pipe").returncode == 0
+        assert pipe.read(65536).decode() == DESIGN + SVG, f"the pipe is disturbed by {way}"
+
+# A long design is compared to its last byte.
+long = DESIGN + "# " + "and so on " * 500_000
+design.write_text(long + "!")
+other.write_text(long + "?")
+assert selfdraw('cat "$1" | selfdraw', "design", "design").returncode == 2 and design.read_text() == long + "!"
+assert selfdraw('cat "$1" | selfdraw', "design", "other").returncode == 0 and other.read_text() == SVG
