@@ -27,6 +27,7 @@
 7. The order in which I list the pieces makes no difference to the animation.
 8. Strokes never wait for each other in a ring.
 9. The paper fills the window, and the whole drawing is in view.
+10. Saving never replaces a file that holds exactly my design.
 
 ## Other rules
 - No piece is cut where something meets its middle. It carries straight on.
@@ -63,5 +64,6 @@
   are fewer than 2^32 frames, and the ink is at most 200 wide, so that it fits in the margins.
 - A line of a design ends with LF, CR LF or CR alone.
 - A number in a design can't be beyond ±1e300, and an empty design is refused.
-- `--out` is refused if it names the design's own file, even one that's read by `< FILE`. The command
-  can't tell which file a pipe's text came from.
+- If `--out` is the very file that the design is read from, by name, by a link or by `< FILE`, it's
+  refused before the design is read. A file that only has the same bytes is refused just before
+  saving, so a mistake in the design is reported first.

@@ -65,6 +65,12 @@ With no file, it reads standard input. Here four arms of a cross become two stra
 It exits with 1 for a mistake in the design, 2 for a wrong option or a file that it can't read, and
 3 if it can't save.
 
+`--out` is refused, with 2, if it's the design's own file, or an ordinary file that holds exactly the
+bytes that were read as the design. So `cat pot.txt | selfdraw -t 2s -o pot.txt` keeps pot.txt, and
+an exact copy is kept too. But a design that's changed on its way through the pipe, even by one byte,
+can't be recognized: `sort pot.txt | selfdraw -t 2s -o pot.txt` can replace pot.txt. Nor can a copy
+that you may write but not read.
+
 There's no limit on a design's size, but the time grows with the square of the number of strokes,
 and of ends at one crossing. 10,000 strokes take about a second, and 60,000 about half a minute. A
 very wide `--gap` is slow too: up to 20 seconds for 100,000 pieces.
@@ -96,7 +102,8 @@ The proofs start from the pieces that were read, and stop at the plan that the S
 
 ## What's only tested
 - Reading the pieces from the file, scaling them to the page, and turning `--time` into frames.
-- `--out` never replaces the design, whether it's named, linked to or read by `< FILE`.
+- `--out` never replaces the design or an exact copy, whether the design is named, linked to, read by
+  `< FILE` or piped in unchanged.
 - The pen slows at corners, and a stroke's time suits its length and its bends.
 - Which of the ready strokes comes next, and where it starts. The order is compared with a slow
   model of the rules.

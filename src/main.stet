@@ -46,6 +46,8 @@ type Width = F64 where 0 < it <= 200, "has to be above 0, and at most 200 to sta
 // Each case holds the message for the user.
 type Failure = bad_design(Text) | bad_request(Text) | write_failed(Text)
 
+const would_overwrite = "--out would overwrite the design"
+
 fn frame_count(options: Options) -> Frames {
   if options.frames is some(frames) { return frames }
   time = options.time else panic("Options has one or the other")
@@ -54,28 +56,35 @@ fn frame_count(options: Options) -> Frames {
   u32(nearest.to_int(1, u32.max_value()) else fail Failure.bad_request("--time is too long"))
 }
 
-fn refuse_to_overwrite(source: io.Stat?, output: Path?) {
+fn refuse_same_file(source: io.Stat?, output: Path?) {
   path = output else return
   target = io.stat(path) catch e { fail Failure.write_failed("{e}") }
   if source is some(from) and target is some(to) and from.is_same_file(to) {
-    fail Failure.bad_request("--out would overwrite the design")
+    fail Failure.bad_request(would_overwrite)
   }
+}
+
+// A pipe doesn't name its file, so the design is also known by its bytes. Only an ordinary file is
+// read, and one that can't be read isn't a match.
+fn holds_exactly(path: Path, bytes: [u8]) -> Bool {
+  target = (io.stat(path) catch _ { none }) else return false
+  if target.kind is not :file or target.size != bytes.size { return false }
+  (io.read(path) catch _ { return false }) == bytes
 }
 
 // Reads standard input if there's no path. That can be a file too, as in `selfdraw < pots.txt`.
 fn read_unless_output(input: Path?, output: Path?) -> List<u8> {
   if input is some(path) {
-    refuse_to_overwrite(io.stat(path), output)
+    refuse_same_file(io.stat(path), output)
     return io.reader(path).read_all()
   }
 
   file = io.open_stdin() else return io.read_stdin()
-  refuse_to_overwrite(file.stat(), output)
+  refuse_same_file(file.stat(), output)
   file.read_all()
 }
 
-fn read_design(input: Path?, output: Path?) -> List<design.Piece> {
-  bytes = read_unless_output(input, output) catch io.Error(e) { fail Failure.bad_request("{e}") }
+fn parse_design(bytes: [u8]) -> List<design.Piece> {
   text = bytes.utf8() else fail Failure.bad_design("the design isn't UTF-8 text")
   pieces = design.parse(text) catch bad {
     fail Failure.bad_design("line {bad.line_number}: {bad.problem.message}")
@@ -87,8 +96,9 @@ fn read_design(input: Path?, output: Path?) -> List<design.Piece> {
 
 fn run(options: Options) {
   frames = frame_count(options)
-  output = options.out?.path()
-  fitted = page.fit(read_design(options.design?.path(), output))
+  (input, output) = (options.design?.path(), options.out?.path())
+  source = read_unless_output(input, output) catch io.Error(e) { fail Failure.bad_request("{e}") }
+  fitted = page.fit(parse_design(source))
   gap = options.gap.map(length => fitted.length_of(length)) else joins.default_gap
   drawing = plan.make(fitted, gap, frames)
   style = svg.Style {
@@ -99,6 +109,12 @@ fn run(options: Options) {
   }
 
   text = if options.plan { listing.render(drawing) } else { svg.render(drawing, style) }
+
+  // This comes last, since planning can be slow, and the file may have changed meanwhile.
+  if output is some(path) and holds_exactly(path, source) {
+    fail Failure.bad_request(would_overwrite)
+  }
+
   io.save_or_print(output, add => add(text)) catch e { fail Failure.write_failed("{e}") }
 
   if frames < drawing.slots.size {
