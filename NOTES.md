@@ -1,19 +1,7 @@
 # Notes
 
 ## Open questions
-- **Should a flat dish come before a band that overshoots it by a hair?** An outline needs the longer
-  diagonal. If a dish is under about a fifth as tall as it's wide, a band can fit its box and still
-  have the longer one, as a band of 101 does across a dish of 100 by 10. The band can then come
-  first. So can a tile's diagonal that overshoots its corners.
-- **Should a band wait for a pot whose two sides don't touch each other?** Each side is a stroke of
-  its own, and neither one's box holds the band. So the pen can draw one side, then the band, and
-  then the other side. Waiting would need a rule for when several strokes make one outline.
-- **Which way should `arc 0,0 5 350 10` go?** It's drawn as the 340 degrees from 10 to 350, since the
-  angles may come in either order. It could instead run clockwise from the first to the second,
-  which is 20 degrees. That would change every arc that's written with its larger angle first.
-- **Should lines that run side by side be joined?** Their ends touch if they're within the gap, so
-  fine hatching is joined up, with ink across the ends. That shows with a thin `--width` or a wide
-  `--gap`. `--gap 0` avoids it. Ends could instead be joined across a gap only if they face each other.
+None.
 
 ## Rules that must always hold
 1. Every piece of my design is drawn, and none is drawn twice.

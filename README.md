@@ -25,8 +25,11 @@ grows downward, commas count as spaces, and `#` starts a comment.
 | `arc 5,0 5 0 180` | a center, a radius, and two angles in degrees, clockwise from three o'clock |
 | `circle 5,2 1` | a center and a radius |
 
-An arc covers the angles between its two, whichever comes first. For a short one across three
-o'clock, write `350 370` or `-10 10`, and not `350 10`.
+An arc covers the angles between its two, in either order. So `350 10` is an arc of 340 degrees. For
+a short one across three o'clock, write `350 370` or `-10 10`.
+
+Ends within the gap are joined, even if their lines run side by side. So fine hatching needs a
+smaller `--gap` than the space between its lines, or the pen inks across their ends.
 
 ## Outlines
 A pot comes before its band, a tile before its diagonals, and a plate's rim before its spokes. But
@@ -35,7 +38,8 @@ NOTES.md has the exact rules.
 - A band may stick out of its pot's box by up to a hundredth of the pot's longer side. A line that
   sticks out farther can still come first.
 - So can one that sticks out less, if that gives its box the longer diagonal. That happens with a
-  band that overshoots a very flat dish, or a diagonal that overshoots its tile's corners.
+  band that overshoots a very flat dish, such as a band of 101 across a dish of 100 by 10, or a
+  diagonal that overshoots its tile's corners.
 - If a pot's sides don't touch each other, they're separate strokes, and a band can come between them.
 - Where two boxes are the same, a closed stroke comes before an open one, and more area before less.
   In a stroke that crosses itself, a part that it goes round twice counts twice, and the two halves

@@ -272,3 +272,16 @@ test "a tile comes before a circle that touches its four sides" with scenarios {
     expect_strokes(["line 0,0 30,0", "circle 25,7 5"] + tile, ["line 1", "lines 6 5 4 3", "line 2"])
   })
 }
+
+test "an arc from 350 to 10 goes the long way round, so it's bigger than a short line"
+    with scenarios {
+  with_tool(() => expect_strokes(["line 20,0 24,0", "arc 0,0 5 350 10"], ["line 2", "line 1"]))
+}
+
+test "fine hatching is joined up, unless the gap is smaller than its spacing" with scenarios {
+  with_tool(() => {
+    hatching = "line 0,0 100,0\nline 0,0.3 100,0.3"
+    expect run_command("-t 2s", input: hatching).stdout.count("<path id=") == 1
+    expect run_command("-t 2s --gap 0.2", input: hatching).stdout.count("<path id=") == 2
+  })
+}
