@@ -30,6 +30,10 @@ None.
 - Ends that touch are joined however sharp the corner is, and a piece's two ends may join each other.
 - Straightness goes by the directions at the very ends, to a hundredth of a degree. In a tie, the
   pair that keeps its curve wins, and then the pair with the smaller gap.
+- In judging straightness, a control point that's almost on its end is passed over, and the curve is
+  taken to head for its next point. That's if it's within a hundredth of the distance from that end
+  to the curve's farthest point, counting control points. If a curve has only one control point, the
+  limit is 1.5 hundredths of the distance between its ends.
 - A piece with no length is drawn as a dot, in a stroke of its own. A piece that's listed twice is
   two pieces.
 - A stroke's size is the longer side of the box around it. It's an outline of a smaller stroke if

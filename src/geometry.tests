@@ -20,6 +20,16 @@ test "a quadratic curve gets halfway to its control point" {
   expect distance(span.at(0.5), point(3, 3)) < 1e-9
 }
 
+test "a control point is passed over within a hundredth of the farthest, or 1.5 if it's the only one" {
+  (start, far) = (point(0, 0), point(100, 0))
+  cubic = Span { start, start_handle: point(0, 0.99), end_handle: far, end: point(50, 50) }
+  expect cubic.direction_at_start() == point(1, 0)
+  expect Span { ..cubic, start_handle: point(0, 1.01) }.direction_at_start().y > 0.999
+
+  expect Span.quadratic(start, point(0, 1.49), far).direction_at_start().x > 0.999
+  expect Span.quadratic(start, point(0, 1.51), far).direction_at_start().y > 0.999
+}
+
 test "a polyline crosses the gap between two spans" {
   spans = [Span.line(point(0, 0), point(3, 4)), Span.line(point(3, 5), point(3, 7))]
   expect polyline_length(flatten(spans)) == 8

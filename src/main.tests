@@ -285,3 +285,10 @@ test "fine hatching is joined up, unless the gap is smaller than its spacing" wi
     expect run_command("-t 2s --gap 0.2", input: hatching).stdout.count("<path id=") == 2
   })
 }
+
+test "a control point that's almost on its end doesn't count toward straightness" with scenarios {
+  with_tool(() => {
+    arms = ["line -50,0 0,0", "line 0,0 -10,-10"]
+    expect_strokes(["curve 0,0 0.5,0.5 60,0 100,20"] + arms, ["lines 2 1", "line 3"])
+  })
+}
