@@ -72,8 +72,8 @@ It exits with 1 for a mistake in the design, 2 for a wrong option or a file that
 `--out` is refused, with 2, if it's the design's own file, or an ordinary file that holds exactly the
 bytes that were read as the design. So `cat pot.txt | selfdraw -t 2s -o pot.txt` keeps pot.txt, and
 an exact copy is kept too. But a design that's changed on its way through the pipe, even by one byte,
-can't be recognized: `sort pot.txt | selfdraw -t 2s -o pot.txt` can replace pot.txt. Nor can a copy
-that you may write but not read.
+can't be recognized: `sort pot.txt | selfdraw -t 2s -o pot.txt` can replace pot.txt. A copy that the
+command isn't allowed to read can't be recognized either.
 
 There's no limit on a design's size, but the time grows with the square of the number of strokes,
 and of ends at one crossing. 10,000 strokes take about a second, and 60,000 about half a minute. A
