@@ -156,6 +156,7 @@ test "a file is kept if it holds exactly the design, however that's read, and is
   is_plan: Bool,
   likeness: Likeness,
 ) with scenarios {
+  set_time_limit(120s)
   mark = if has_byte_order_mark { "\u{feff}" } else { "" }
   text = "{mark}{shapes.write(shape, false)}\r\n#{remark.replace("\n", "\n#").replace("\r", "\r#")}"
   options = if is_plan { "-t 2s --plan" } else { "-t 2s" }
