@@ -1,7 +1,10 @@
 # Notes
 
 ## Open questions
-None.
+1. If an element has `display="none"` and also `style="display:inline"`, is it drawn? For now it is,
+   since the style wins in a browser and in a drawing program.
+2. Should a `switch` be read? Illustrator can wrap a whole drawing in one. The ticket doesn't list it,
+   so for now it's left out with a warning.
 
 ## Rules that must always hold
 1. Every piece of my design is drawn, and none is drawn twice.
@@ -16,6 +19,11 @@ None.
 8. Strokes never wait for each other in a ring.
 9. The paper fills the window, and the whole drawing is in view.
 10. Saving never replaces a file that holds exactly my design.
+11. Each shape in my SVG, and each copy, is drawn once, where its transforms put it, unless README.md
+    says that it's left out.
+12. Lines and curves give the same animation from an SVG as when I type them, however they're ordered
+    or grouped.
+13. Reading an SVG never opens another file.
 
 ## Other rules
 - No piece is cut where something meets its middle. It carries straight on.
@@ -59,3 +67,27 @@ None.
 - If `--out` is the very file that the design is read from, by name, by a link or by `< FILE`, it's
   refused before the design is read. A file that only has the same bytes is refused just before
   saving, so a mistake in the design is reported first.
+
+## Other rules for an SVG
+- A circle or an ellipse starts at its highest point on the page, as a typed circle does.
+- A `Z` is compared with its subpath's length, itself included, before any transform. If it's too
+  short for a piece, the last segment's end moves to the subpath's start. A polygon closes likewise.
+- A `line` with no length is a dot, and so is `M5 5Z`. A move alone, or a second `Z`, adds nothing.
+- Sums of short decimals are exact, so `m0.1 0 l0.2 0` ends just where a typed 0.3 does.
+- A transform that flattens the page, such as `scale(0)` or `scale(1 0)`, draws nothing, as in SVG.
+- The outer `svg`'s own `transform` and `display` count, as a group's do.
+- If a `rect` or an `ellipse` has only one of `rx` and `ry`, the other is the same. A negative radius
+  in a path's arc counts as positive.
+- Path data, points and transforms have to follow SVG's grammar, so a stray comma is a mistake. So is
+  a unit that CSS doesn't have, and a number that's written beyond ±1e300.
+- An `svg` with no namespace is read as SVG. An element that SVG doesn't have is left out silently,
+  with all that's inside it, but Inkscape's `flowRoot` text gets a warning.
+- A `use` whose `x` or `y` has a unit other than `px` is left out with a warning. For that, and for a
+  copy of a `symbol`, the warning names the `use`.
+- `href` wins over `xlink:href`. If two elements have the same `id`, the first is copied.
+- The limit of a million only applies if a `use` is drawn. It then counts the whole drawing, and an
+  element that's left out counts as one, whatever is inside it.
+- Warnings come in the file's order. They're given even if no piece is left, but not with a mistake.
+- If XML is broken between tags or in an end tag, the line is that of the element that's still open.
+- An SVG is UTF-8, or UTF-16 with a byte order mark, or Latin-1 if it says so.
+- Entities that the DOCTYPE spells out are filled in, up to 10 MB in all. More is a mistake.
