@@ -2,7 +2,8 @@
 import ./geometry { Point, Span, point }
 
 // One line or curve of the design. Its spans follow each other with no gap or corner.
-pub data Piece { line_number: Int, spans: List<Span> } where spans.size > 0
+// Its number is what --plan calls it, which in a typed design is its line's.
+pub data Piece { number: Int, spans: List<Span> } where spans.size > 0
 
 pub table Problem | message: Str {
   unknown_kind    | "a piece starts with line, curve, arc or circle"
@@ -34,7 +35,7 @@ pub fn parse(text: Str) -> List<Piece> {
       fail BadLine { line_number, problem }
     }
 
-    pieces.push(Piece { line_number, spans })
+    pieces.push(Piece { number: line_number, spans })
   }
 
   pieces

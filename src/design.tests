@@ -7,7 +7,7 @@ fn only_piece(text: Str) -> Piece {
 
 test "comments, blank lines and a byte-order mark are skipped, and lines keep their numbers" {
   pieces = parse("\u{feff}# A bowl\r\n\r\n  line 0,0  4, 2 # rim\r\n\tcircle 1 1 5\n")
-  expect pieces.map(piece => piece.line_number) == [3, 4]
+  expect pieces.map(piece => piece.number) == [3, 4]
   expect pieces[0].spans == [Span.line(point(0, 0), point(4, 2))]
   expect parse("# nothing\n").is_empty()
 }
@@ -30,7 +30,7 @@ test "each piece is read with its line's number, however lines end and whatever 
     if maybe is some(shape) {
       written = shapes.write(shape, false)
       text.add(written)
-      expected.push(Piece { ..only_piece(written), line_number: index + 1 })
+      expected.push(Piece { ..only_piece(written), number: index + 1 })
     }
 
     text.add("#{remark.replace("\n", " ").replace("\r", " ")}{ending.text}")

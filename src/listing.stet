@@ -6,7 +6,7 @@ import ./timeline { Slot }
 pub fn render(plan: Plan) -> Text {
   var text = " start frames  move\n"
   for index, stroke in plan.strokes {
-    lines = stroke.entries.map(end => "{plan.page.pieces[strokes.piece_of(end)].line_number}")
+    lines = stroke.entries.map(end => "{plan.page.pieces[strokes.piece_of(end)].number}")
     noun = if lines.size == 1 { "line" } else { "lines" }
     text.add(row(plan.lift_before(index), "lift"))
     text.add(row(plan.slot_of(index), "stroke {index + 1}: {noun} {lines.join(" ")}"))

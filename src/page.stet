@@ -21,8 +21,8 @@ pub fn fit(pieces: [Piece]) -> Page {
   // No piece of the design is lost or repeated.
   claim result.pieces.size == pieces.size
   claim every number: Int {
-    result.pieces.count(piece => piece.line_number == number)
-      == pieces.count(piece => piece.line_number == number)
+    result.pieces.count(piece => piece.number == number)
+      == pieces.count(piece => piece.number == number)
   }
 
   ordered = pieces.map(in_standard_direction).sorted_by(piece => shape_key(piece.spans))
@@ -36,7 +36,7 @@ pub fn fit(pieces: [Piece]) -> Page {
   Page {
     size: place(bounds.high, bounds.low, extent) + point(margin, margin),
     pieces: ordered.map(piece => Piece {
-      line_number: piece.line_number,
+      number: piece.number,
       spans: piece.spans.map(span => place_span(span, bounds.low, extent)),
     }),
     extent,

@@ -8,12 +8,12 @@ fn plan_for(text: Str, frames: u32 = 100) -> Plan {
 // The line numbers of each stroke's pieces.
 fn lines_drawn(text: Str) -> List<List<Int>> {
   plan = plan_for(text)
-  plan.strokes.map(stroke => stroke.entries.map(end => plan.page.pieces[end / 2].line_number))
+  plan.strokes.map(stroke => stroke.entries.map(end => plan.page.pieces[end / 2].number))
 }
 
 // Measures one piece, as an open stroke of its own.
 fn figure_on(fitted: Page, line_number: Int) -> Figure {
-  at = fitted.pieces.find_where(one => one.line_number == line_number) else panic("it's a piece")
+  at = fitted.pieces.find_where(one => one.number == line_number) else panic("it's a piece")
   measure(fitted.pieces, Stroke { entries: [2 * at] }, false)
 }
 
