@@ -20,7 +20,7 @@ pub table Problem | message: Str {
 pub data BadLine { line_number: Int, problem: Problem }
 
 // This leaves room for the sums and differences of a few numbers.
-const largest_number = 1e300
+pub const largest_number = 1e300
 const separators = ascii_set(" \t,")
 
 pub fn parse(text: Str) -> List<Piece> {

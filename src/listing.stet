@@ -3,13 +3,14 @@ import ./plan { Plan }
 import ./strokes
 import ./timeline { Slot }
 
-pub fn render(plan: Plan) -> Text {
+// `noun` is what the pieces' numbers count, such as "line".
+pub fn render(plan: Plan, noun: Str) -> Text {
   var text = " start frames  move\n"
   for index, stroke in plan.strokes {
-    lines = stroke.entries.map(end => "{plan.page.pieces[strokes.piece_of(end)].number}")
-    noun = if lines.size == 1 { "line" } else { "lines" }
+    numbers = stroke.entries.map(end => "{plan.page.pieces[strokes.piece_of(end)].number}")
+    label = if numbers.size == 1 { "{noun}" } else { "{noun}s" }
     text.add(row(plan.lift_before(index), "lift"))
-    text.add(row(plan.slot_of(index), "stroke {index + 1}: {noun} {lines.join(" ")}"))
+    text.add(row(plan.slot_of(index), "stroke {index + 1}: {label} {numbers.join(" ")}"))
   }
 
   text + row(plan.last_lift(), "lift")

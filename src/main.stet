@@ -9,10 +9,12 @@ import ./listing
 import ./page
 import ./plan
 import ./svg
+import ./svg_in/artwork
 
 // Turns line segments and curves, in any order, into an SVG of a pen drawing them.
 //
-// A design has one piece on each line. y grows downward, and # starts a comment.
+// A design is an SVG from a drawing program, or is typed with one piece on each line.
+// There y grows downward, and # starts a comment.
 //   line X,Y X,Y
 //   curve X,Y X,Y X,Y [X,Y]   a start, one or two control points, and an end
 //   arc X,Y RADIUS FROM TO    in degrees, clockwise from three o'clock
@@ -84,21 +86,33 @@ fn read_unless_output(input: Path?, output: Path?) -> List<u8> {
   file.read_all()
 }
 
-fn parse_design(bytes: [u8]) -> List<design.Piece> {
-  text = bytes.utf8() else fail Failure.bad_design("the design isn't UTF-8 text")
-  pieces = design.parse(text) catch bad {
+fn parse_typed(text: Str) -> List<design.Piece> {
+  design.parse(text) catch bad {
     fail Failure.bad_design("line {bad.line_number}: {bad.problem.message}")
   }
+}
 
+fn parse_svg(text: Str) -> List<design.Piece> {
+  artwork.read(text) catch mistake {
+    fail Failure.bad_design("line {mistake.line}: {mistake.message}")
+  }
+}
+
+// Returns the pieces, and what their numbers count.
+fn parse_design(bytes: [u8]) -> (List<design.Piece>, Text) {
+  text = bytes.utf8() else fail Failure.bad_design("the design isn't UTF-8 text")
+  is_svg = artwork.is_svg(text)
+  pieces = if is_svg { parse_svg(text) } else { parse_typed(text) }
   if pieces.is_empty() { fail Failure.bad_design("the design has no pieces") }
-  pieces
+  (pieces, if is_svg { "piece" } else { "line" })
 }
 
 fn run(options: Options) {
   frames = frame_count(options)
   (input, output) = (options.design?.path(), options.out?.path())
   source = read_unless_output(input, output) catch io.Error(e) { fail Failure.bad_request("{e}") }
-  fitted = page.fit(parse_design(source))
+  (pieces, noun) = parse_design(source)
+  fitted = page.fit(pieces)
   gap = options.gap.map(length => fitted.length_of(length)) else joins.default_gap
   drawing = plan.make(fitted, gap, frames)
   style = svg.Style {
@@ -108,7 +122,7 @@ fn run(options: Options) {
     fps: options.fps,
   }
 
-  text = if options.plan { listing.render(drawing) } else { svg.render(drawing, style) }
+  text = if options.plan { listing.render(drawing, noun) } else { svg.render(drawing, style) }
 
   // This comes last, since planning can be slow, and the file may have changed meanwhile.
   if output is some(path) and holds_exactly(path, source) {

@@ -218,16 +218,20 @@ test "the plan lists each stroke's pieces by their lines, and each move's frames
   })
 }
 
-// Expects the whole listing, when there's just one frame for each stroke and each lift.
-fn expect_strokes(pieces: [Str], strokes: [Str]) {
+// The whole listing, when there's just one frame for each stroke and each lift.
+fn listing_of(strokes: [Str]) -> Text {
   var listing = " start frames  move\n     0      1  lift\n"
   for at, lines in strokes {
     listing.add("     {2 * at + 1}      1  stroke {at + 1}: {lines}\n")
     listing.add("     {2 * at + 2}      1  lift\n")
   }
 
+  listing
+}
+
+fn expect_strokes(pieces: [Str], strokes: [Str]) {
   expect run_command("--frames {2 * strokes.size + 1} --plan", input: pieces.join("\n") + "\n")
-    == CommandResult { stdout: listing }
+    == CommandResult { stdout: listing_of(strokes) }
 }
 
 test "a squat pot comes before the band across its widest point" with scenarios {
@@ -291,5 +295,34 @@ test "a control point that's almost on its end doesn't count toward straightness
   with_tool(() => {
     arms = ["line -50,0 0,0", "line 0,0 -10,-10"]
     expect_strokes(["curve 0,0 0.5,0.5 60,0 100,20"] + arms, ["lines 2 1", "line 3"])
+  })
+}
+
+test "an SVG is read from a file or a pipe, whatever it says of its size" with scenarios {
+  with_tool(() => {
+    picture = """
+      <svg xmlns="http://www.w3.org/2000/svg" width="10mm" viewBox="5 5 1 1">
+      <line y2="-5"/><line x2="9"/><line y1="5"/><line x1="-9"/></svg>
+      """
+
+    write_file("cross.svg", picture)
+    expect run_command("cross.svg -t 2s") == run_command("cross -t 2s")
+    expect_strokes([picture], ["pieces 4 2", "pieces 1 3"])
+    expect run_command("-t 2s -o cross.svg", input: picture)
+      == refusal(2, "--out would overwrite the design")
+  })
+}
+
+test "a bad or empty SVG exits with 1, and saves nothing" with scenarios {
+  with_tool(() => {
+    for (input, message) in [
+      ("<svg>\n<line\nx2='ten'/></svg>", "line 2: <line> has a bad number"),
+      ("<html/>", "line 1: the outer element isn't SVG's <svg>"),
+      ("<svg><g/></svg>", "the design has no pieces"),
+    ] {
+      expect run_command("-t 2s -o out", input) == refusal(1, message)
+    }
+
+    expect read_file("out") is none
   })
 }

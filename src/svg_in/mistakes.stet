@@ -1,0 +1,10 @@
+// What can be wrong with an SVG.
+
+// The line is the one on which the element starts.
+pub data Mistake { line: Int, message: Text }
+
+// What can be wrong with the attributes of something that would be drawn.
+pub table Problem | message: Str {
+  bad_number      | "has a bad number"
+  huge_number     | "has a number that's too large to compute with"
+}
