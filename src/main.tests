@@ -129,7 +129,10 @@ test "a file that differs from the design by a byte is replaced" with scenarios 
     write_file("old.txt", plain_pot.replace("0,8 0,0", "0,8 0,1"))
     expect run_command("-t 2s -o old.txt", input: plain_pot) == CommandResult {}
     expect read_file("old.txt") == run_command("-t 2s", input: plain_pot).stdout
-    expect run_command("old.txt --frames 3 --plan").exit_code == 1
+
+    // What was saved is an SVG, so it's read as one.
+    reread = run_command("old.txt --frames 3 --plan")
+    expect reread.exit_code == 0 and reread.stdout.contains("stroke 1: pieces ")
   })
 }
 
@@ -324,5 +327,23 @@ test "a bad or empty SVG exits with 1, and saves nothing" with scenarios {
     }
 
     expect read_file("out") is none
+  })
+}
+
+test "the pieces of different shapes are joined as if they were typed" with scenarios {
+  with_tool(
+    () => expect_strokes(
+      [
+        `<svg xmlns="http://www.w3.org/2000/svg" viewBox="-10 -10 20 20"><polyline points="-9,0 0,0 0,-5"/><path d="M9 0H0V4"/></svg>`,
+      ],
+      ["pieces 1 3", "pieces 4 2"],
+    )
+  )
+}
+
+test "a path with a point missing is refused" with scenarios {
+  with_tool(() => {
+    input = "<svg xmlns=\"http://www.w3.org/2000/svg\">\n<line x2=\"10\"/>\n<path\n  d=\"M0 0 C1 1 2 2\"/>\n</svg>\n"
+    expect run_command("--frames 30", input) == refusal(1, "line 3: <path> has bad path data")
   })
 }

@@ -1,9 +1,8 @@
 // Finds the pieces of a design that was saved as an SVG.
 import ../design { Piece }
-import ../geometry { Span, point }
-import ./document { Element }
+import ./document
 import ./mistakes { Mistake }
-import ./numbers { length }
+import ./shape
 
 // Whether the first character, after any byte order mark and white space, is `<`.
 pub fn is_svg(text: Str) -> Bool { text.trim_prefix("\u{feff}").trim_start().starts_with("<") }
@@ -16,21 +15,16 @@ pub fn read(text: Str) -> List<Piece> {
     if not element.is_svg { continue }
     if at == 0 or element.name is "g" | "a" {
       waiting.append(element.children.reversed())
-    } else if element.name == "line" {
-      span = line_of(element) catch problem {
+    } else if shape.Kind.from_name(element.name) is some(kind) {
+      segments = shape.segments_of(kind, element) catch problem {
         fail Mistake { line: element.line, message: "<{element.name}> {problem.message}" }
       }
 
-      pieces.push(Piece { number: pieces.size + 1, spans: [span] })
+      for one in segments {
+        pieces.push(Piece { number: pieces.size + 1, spans: one.spans() })
+      }
     }
   }
 
   pieces
-}
-
-fn line_of(element: Element) -> Span {
-  Span.line(
-    point(length(element, "x1") else 0.0, length(element, "y1") else 0.0),
-    point(length(element, "x2") else 0.0, length(element, "y2") else 0.0),
-  )
 }

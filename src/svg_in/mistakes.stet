@@ -5,6 +5,8 @@ pub data Mistake { line: Int, message: Text }
 
 // What can be wrong with the attributes of something that would be drawn.
 pub table Problem | message: Str {
+  bad_path        | "has bad path data"
+  bad_points      | "has bad points"
   bad_number      | "has a bad number"
   huge_number     | "has a number that's too large to compute with"
 }

@@ -1,13 +1,14 @@
 // Reads the numbers in an SVG's attributes.
 import scan { Scanner }
 import ../design
+import ../geometry { Point, point }
 import ./document { Element }
 import ./mistakes { Problem }
 
 const digits = ascii_set("0123456789")
 
 // Reads the longest number that comes next, if one does. So `1.5.5-2` is three numbers.
-pub fn eat_number(edit input: Scanner) -> F64? {
+fn eat_number(edit input: Scanner) -> F64? {
   var ahead = input
   _ = ahead.eat("+") or ahead.eat("-")
   whole = ahead.eat_while(digits)
@@ -33,4 +34,47 @@ pub fn length(element: Element, name: Str) -> F64? {
   number = eat_number(edit input) else fail Problem.bad_number
   if not (input.is_at_end() or input.rest.equals_no_case_ascii("px")) { fail Problem.bad_number }
   number
+}
+
+const spaces = ascii_set(" \t\n\r\u{c}")
+
+// Reads numbers that have white space or a comma between them, or nothing if that's clear enough.
+// The space after each is read with it, and so is a comma, if another number follows.
+pub type Numbers { input: Scanner, problem: Problem }
+
+// `problem` is the failure for text that isn't as expected.
+pub fn Numbers.new(text: Str, problem: Problem) -> Numbers {
+  Numbers { input: scan.new(text.trim()), problem }
+}
+
+pub fn Numbers.is_at_end(self) -> Bool { @input.is_at_end() }
+
+pub fn Numbers.peek(self) -> u8? { @input.peek_byte() }
+
+pub fn Numbers.has_number(self) -> Bool { @peek() is '0'..='9' | '.' | '+' | '-' }
+
+pub fn Numbers.number(edit self) -> F64 {
+  number = eat_number(edit @input) else fail @problem
+  @skip_separator()
+  number
+}
+
+pub fn Numbers.point(edit self) -> Point {
+  x = @number()
+  point(x, @number())
+}
+
+pub fn Numbers.eat_letter(edit self) -> u8 {
+  letter = @peek() else fail @problem
+  if not letter.is_letter() { fail @problem }
+  _ = @input.next()
+  @input.skip_while(spaces)
+  letter
+}
+
+fn Numbers.skip_separator(edit self) {
+  @input.skip_while(spaces)
+  if not @input.eat(",") { return }
+  @input.skip_while(spaces)
+  if not @has_number() { fail @problem }
 }

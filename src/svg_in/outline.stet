@@ -1,0 +1,69 @@
+// Collects a shape's segments as its outline is traced, a subpath at a time.
+import ../geometry { Point, Span, point }
+import ./segments { Segment }
+
+// A Z that's under this share of its subpath's length only makes up for rounding.
+const rounding_share = 1e-4
+
+pub type Outline {
+  pub readonly pen: Point = point(0, 0),
+  segments: List<Segment> = [],
+  start: Point = point(0, 0),  // of this subpath
+  first: Size = 0,             // where this subpath's segments begin
+  state: Subpath = :moved,
+}
+
+type Subpath = moved | drawing | closed
+
+pub fn Outline.new() -> Outline { Outline {} }
+
+pub fn Outline.move_to(edit self, start: Point) {
+  @end_subpath()
+  @pen = start
+  @start = start
+  @state = :moved
+}
+
+pub fn Outline.line_to(edit self, end: Point) { @add(:cubic(Span.line(@pen, end)), end) }
+
+pub fn Outline.quadratic_to(edit self, control: Point, end: Point) {
+  @add(:quadratic(@pen, control, end), end)
+}
+
+pub fn Outline.cubic_to(edit self, start_handle: Point, end_handle: Point, end: Point) {
+  @add(:cubic(Span { start: @pen, start_handle, end_handle, end }), end)
+}
+
+pub fn Outline.close(edit self) {
+  if @state is :closed { return }
+  gap = segments.distance(@pen, @start)
+  if gap > 0 and gap < rounding_share * (gap + @segments[@first..].sum(one => one.length())) {
+    last = @segments.size - 1
+    @segments[last] = @segments[last].ending_at(@start)
+  } else {
+    @line_to(@start)
+  }
+
+  @move_to(@start)
+  @state = :closed
+}
+
+pub fn Outline.finish(take self) -> List<Segment> {
+  @end_subpath()
+  @segments
+}
+
+fn Outline.add(edit self, segment: Segment, end: Point) {
+  if segment.has_length() { @segments.push(segment) }
+  @pen = end
+  @state = :drawing
+}
+
+// A subpath that was drawn, and never left its start, is a dot.
+fn Outline.end_subpath(edit self) {
+  if @state is :drawing and @segments.size == @first {
+    @segments.push(:cubic(Span.line(@start, @start)))
+  }
+
+  @first = @segments.size
+}

@@ -1,0 +1,68 @@
+// Reads the `d` of a path.
+import ../geometry { Point, point }
+import ./decimals { add, add_points }
+import ./mistakes { Problem }
+import ./numbers { Numbers }
+import ./outline { Outline }
+import ./segments { Segment }
+
+// The last control point of the previous command, which S or T mirrors if it's of the same kind.
+type Control = other | cubic(Point) | quadratic(Point)
+
+pub fn read(text: Str) -> List<Segment> {
+  if text.trim() == "none" { return [] }
+  var input = Numbers(text, :bad_path), traced = Outline(), control = Control.other
+  if not input.is_at_end() and input.peek() is not 'M' | 'm' { fail Problem.bad_path }
+  while not input.is_at_end() {
+    letter = input.eat_letter()
+    var command = letter.lower_ascii()
+    is_relative = command == letter
+
+    // A command is repeated for as long as numbers follow it, and a move's repeats are lines.
+    loop {
+      control = follow(command, is_relative, control, edit input, edit traced)
+      if command == 'z' or not input.has_number() { break }
+      if command == 'm' { command = 'l' }
+    }
+  }
+
+  traced.finish()
+}
+
+fn follow(
+  command: u8,
+  is_relative: Bool,
+  previous: Control,
+  edit input: Numbers,
+  edit traced: Outline,
+) -> Control {
+  pen = traced.pen
+  origin = if is_relative { pen } else { point(0, 0) }
+  match command {
+    'm' => traced.move_to(add_points(origin, input.point()))
+    'l' => traced.line_to(add_points(origin, input.point()))
+    'h' => traced.line_to(point(add(origin.x, input.number()), pen.y))
+    'v' => traced.line_to(point(pen.x, add(origin.y, input.number())))
+    'c' | 's' => {
+      implied = if previous is :cubic(control) { mirrored(control, pen) } else { pen }
+      first = if command == 'c' { add_points(origin, input.point()) } else { implied }
+      second = add_points(origin, input.point())
+      traced.cubic_to(first, second, add_points(origin, input.point()))
+      return :cubic(second)
+    }
+    'q' | 't' => {
+      implied = if previous is :quadratic(control) { mirrored(control, pen) } else { pen }
+      only = if command == 'q' { add_points(origin, input.point()) } else { implied }
+      traced.quadratic_to(only, add_points(origin, input.point()))
+      return :quadratic(only)
+    }
+    'z' => traced.close()
+    else => fail Problem.bad_path
+  }
+
+  :other
+}
+
+fn mirrored(control: Point, pen: Point) -> Point {
+  if control == pen { pen } else { add_points(pen * 2.0, -control) }
+}
