@@ -64,6 +64,14 @@ pub fn Numbers.point(edit self) -> Point {
   point(x, @number())
 }
 
+// An arc's flag is one digit, so `01.5` is two flags and a number.
+pub fn Numbers.flag(edit self) -> Bool {
+  is_set = @input.eat("1")
+  if not is_set and not @input.eat("0") { fail @problem }
+  @skip_separator()
+  is_set
+}
+
 pub fn Numbers.eat_letter(edit self) -> u8 {
   letter = @peek() else fail @problem
   if not letter.is_letter() { fail @problem }

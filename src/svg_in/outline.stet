@@ -1,5 +1,6 @@
 // Collects a shape's segments as its outline is traced, a subpath at a time.
 import ../geometry { Point, Span, point }
+import ./arcs { Arc, Bend }
 import ./segments { Segment }
 
 // A Z that's under this share of its subpath's length only makes up for rounding.
@@ -32,6 +33,11 @@ pub fn Outline.quadratic_to(edit self, control: Point, end: Point) {
 
 pub fn Outline.cubic_to(edit self, start_handle: Point, end_handle: Point, end: Point) {
   @add(:cubic(Span { start: @pen, start_handle, end_handle, end }), end)
+}
+
+pub fn Outline.arc_to(edit self, bend: Bend, end: Point) {
+  if bend.radii.x == 0 or bend.radii.y == 0 or end == @pen { return @line_to(end) }
+  @add(:arc(Arc.between(@pen, end, bend)), end)
 }
 
 pub fn Outline.close(edit self) {

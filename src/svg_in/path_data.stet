@@ -1,5 +1,6 @@
 // Reads the `d` of a path.
 import ../geometry { Point, point }
+import ./arcs { Bend }
 import ./decimals { add, add_points }
 import ./mistakes { Problem }
 import ./numbers { Numbers }
@@ -55,6 +56,13 @@ fn follow(
       only = if command == 'q' { add_points(origin, input.point()) } else { implied }
       traced.quadratic_to(only, add_points(origin, input.point()))
       return :quadratic(only)
+    }
+    'a' => {
+      radii = input.point().abs()
+      degrees = input.number()
+      is_large = input.flag()
+      bend = Bend { radii, degrees, is_large, is_clockwise: input.flag() }
+      traced.arc_to(bend, add_points(origin, input.point()))
     }
     'z' => traced.close()
     else => fail Problem.bad_path

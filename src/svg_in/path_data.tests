@@ -76,3 +76,22 @@ test "path data has to follow SVG's grammar" {
     )
   ) fails :bad_path
 }
+
+test "an arc is one piece, and its flags need no space after them" {
+  expect drawn("M20 35a10 10 0 0120 0") == drawn("M20,35 A -10,10 0 0,1 40,35")
+  [spans] = drawn("M20 35a10 10 0 0120 0") else panic("it's one piece")
+  expect geometry.distance(spans[0].end, point(30, 25)) < 1e-9
+  expect read(each("M0 0A1 1 0 2 0 1 1", "M0 0A1 1 0 0 -1 1 1", "M0 0A1 1 0 0 1 1")) fails :bad_path
+}
+
+test "an arc with no radius is a line, and one that ends at its start has no length" {
+  expect drawn("M0 0A0 5 0 1 1 3 4a5 5 0 1 1 0 0") == typed("line 0,0 3,4")
+  expect drawn("M3 4a5 5 0 1 1 0 0") == typed("line 3,4 3,4")
+}
+
+test "an arc that all but closes is still a whole circle after its Z" {
+  [spans] = drawn("M0 0a10 10 0 1 1 0.001 0z") else panic("it's one piece")
+  expect spans.last()?.end == point(0, 0)
+  expect geometry.flatten(spans).all(at => geometry.distance(at, point(0, -10)).is_near(10, 0.01))
+  expect spans[spans.size - 1].reversed().direction_at_start().x > 0.9999
+}

@@ -1,14 +1,17 @@
 // The parts of a shape's outline, in its own units. Each becomes one piece.
 import ../geometry { Point, Span }
+import ./arcs { Arc }
 
 pub type Segment =
   | cubic(Span)  // or a line
   | quadratic(start: Point, control: Point, end: Point)
+  | arc(Arc)
 
 pub fn Segment.spans(self) -> List<Span> {
   match self {
     :cubic(span) => [span]
     :quadratic(start, control, end) => [Span.quadratic(start, control, end)]
+    :arc(arc) => arc.spans()
   }
 }
 
@@ -16,6 +19,7 @@ pub fn Segment.has_length(self) -> Bool {
   match self {
     :cubic(span) => span.controls().any(control => control != span.start)
     :quadratic(start, control, end) => control != start or end != start
+    :arc(arc) => arc.end != arc.start
   }
 }
 
@@ -37,5 +41,6 @@ pub fn Segment.ending_at(self, end: Point) -> Segment {
       :cubic(Span { ..span, end_handle, end })
     }
     :quadratic(start, control, _) => :quadratic(start, control, end)
+    :arc(arc) => :arc(Arc { ..arc, end })
   }
 }
