@@ -91,3 +91,19 @@ fn Arc.at(self, t: F64) -> Point {
 fn Arc.offset(self, t: F64) -> Point { @outward * (-2 * (t / 2).sin().powi(2)) + @onward * t.sin() }
 
 fn Arc.velocity(self, t: F64) -> Point { @onward * t.cos() - @outward * t.sin() }
+
+// Its points are center + across cos t + down sin t.
+pub data Ellipse { center: Point, across: Point, down: Point }
+
+// As a typed circle does, it starts at its top.
+pub fn Ellipse.spans(self) -> List<Span> {
+  if @down == @across.perpendicular() or @down == -@across.perpendicular() {
+    return geometry.arc(@center, @across.x.hypot(@across.y), -90, 360)
+  }
+
+  t = (-@down.y).atan2(-@across.y)
+  outward = @across * t.cos() + @down * t.sin()
+  onward = @down * t.cos() - @across * t.sin()
+  top = @center + outward
+  Arc { start: top, end: top, outward, onward, sweep: tau }.spans()
+}

@@ -8,5 +8,6 @@ pub table Problem | message: Str {
   bad_path        | "has bad path data"
   bad_points      | "has bad points"
   bad_number      | "has a bad number"
+  negative_size   | "has a negative size"
   huge_number     | "has a number that's too large to compute with"
 }

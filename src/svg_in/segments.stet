@@ -1,17 +1,19 @@
 // The parts of a shape's outline, in its own units. Each becomes one piece.
 import ../geometry { Point, Span }
-import ./arcs { Arc }
+import ./arcs { Arc, Ellipse }
 
 pub type Segment =
   | cubic(Span)  // or a line
   | quadratic(start: Point, control: Point, end: Point)
   | arc(Arc)
+  | ellipse(Ellipse)
 
 pub fn Segment.spans(self) -> List<Span> {
   match self {
     :cubic(span) => [span]
     :quadratic(start, control, end) => [Span.quadratic(start, control, end)]
     :arc(arc) => arc.spans()
+    :ellipse(ellipse) => ellipse.spans()
   }
 }
 
@@ -20,6 +22,7 @@ pub fn Segment.has_length(self) -> Bool {
     :cubic(span) => span.controls().any(control => control != span.start)
     :quadratic(start, control, end) => control != start or end != start
     :arc(arc) => arc.end != arc.start
+    :ellipse(_) => true
   }
 }
 
@@ -42,5 +45,6 @@ pub fn Segment.ending_at(self, end: Point) -> Segment {
     }
     :quadratic(start, control, _) => :quadratic(start, control, end)
     :arc(arc) => :arc(Arc { ..arc, end })
+    :ellipse(_) => panic("an ellipse isn't part of a path")
   }
 }

@@ -1,13 +1,16 @@
 // Turns each kind of shape into the segments of its outline.
 import ../geometry { Point, Span, point }
+import ./arcs { Bend, Ellipse }
+import ./decimals { add_points }
 import ./document { Element }
+import ./mistakes { Problem }
 import ./numbers { Numbers, length }
 import ./outline { Outline }
 import ./path_data
 import ./segments { Segment }
 
 // These are named as their elements are.
-pub type Kind = path | line | polyline | polygon
+pub type Kind = path | line | polyline | polygon | rect | circle | ellipse
 
 pub fn segments_of(kind: Kind, element: Element) -> List<Segment> {
   match kind {
@@ -15,6 +18,9 @@ pub fn segments_of(kind: Kind, element: Element) -> List<Segment> {
     :line => [:cubic(Span.line(position(element, "x1", "y1"), position(element, "x2", "y2")))]
     :polyline => through_points(element, is_closed: false)
     :polygon => through_points(element, is_closed: true)
+    :rect => rectangle(element)
+    :circle => ellipse(position(element, "cx", "cy"), point(1, 1) * (size(element, "r") else 0.0))
+    :ellipse => ellipse(position(element, "cx", "cy"), radii_of(element))
   }
 }
 
@@ -28,5 +34,51 @@ fn through_points(element: Element, is_closed: Bool) -> List<Segment> {
   traced.move_to(input.point())
   while not input.is_at_end() { traced.line_to(input.point()) }
   if is_closed { traced.close() }
+  traced.finish()
+}
+
+// Returns none if it isn't given, or is `auto`.
+fn size(element: Element, name: Str) -> F64? {
+  if (try element.get(name)).trim().equals_no_case_ascii("auto") { return none }
+  number = try length(element, name)
+  if number < 0 { fail Problem.negative_size }
+  number
+}
+
+// If only one is given, it's both.
+fn radii_of(element: Element) -> Point {
+  (across, down) = (size(element, "rx"), size(element, "ry"))
+  point(across else down else 0.0, down else across else 0.0)
+}
+
+fn ellipse(center: Point, radii: Point) -> List<Segment> {
+  if radii.x == 0 or radii.y == 0 { return [] }
+  [:ellipse(Ellipse { center, across: point(radii.x, 0), down: point(0, radii.y) })]
+}
+
+fn rectangle(element: Element) -> List<Segment> {
+  low = position(element, "x", "y")
+  sides = point(size(element, "width") else 0.0, size(element, "height") else 0.0)
+  wanted = radii_of(element)
+  if sides.x == 0 or sides.y == 0 { return [] }
+  radii = if wanted.x == 0 or wanted.y == 0 { point(0, 0) } else { wanted.min(sides / 2.0) }
+
+  // The straight sides run between the inner corners. Where those meet, there's no side.
+  high = add_points(low, sides)
+  inner_low = add_points(low, radii)
+  inner_high = add_points(inner_low, add_points(sides, radii * -2.0))
+  bend = Bend { radii, degrees: 0, is_large: false, is_clockwise: true }
+  var traced = Outline()
+  traced.move_to(point(inner_low.x, low.y))
+  for (side_end, corner_end) in [
+    (point(inner_high.x, low.y), point(high.x, inner_low.y)),
+    (point(high.x, inner_high.y), point(inner_high.x, high.y)),
+    (point(inner_low.x, high.y), point(low.x, inner_high.y)),
+    (point(low.x, inner_low.y), point(inner_low.x, low.y)),
+  ] {
+    traced.line_to(side_end)
+    traced.arc_to(bend, corner_end)
+  }
+
   traced.finish()
 }
