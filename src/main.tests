@@ -347,3 +347,33 @@ test "a path with a point missing is refused" with scenarios {
     expect run_command("--frames 30", input) == refusal(1, "line 3: <path> has bad path data")
   })
 }
+
+test "an SVG's gap is in its own units, after all transforms" with scenarios {
+  with_tool(() => {
+    input = """
+      <svg xmlns="http://www.w3.org/2000/svg" viewBox="-10 -10 100 100">
+      <line x1="0" y1="0" x2="30" y2="0"/>
+      <g transform="translate(30) scale(2)"><a><line x2="10px" transform="rotate(90)"/></a></g>
+      <g transform="scale(10)"><path d="M3.09 2L5 3"/><path d="M5.2 3l1e0 .5"/></g>
+      </svg>
+      """
+
+    expect run_command("--frames 5 --plan --gap 1", input)
+      == CommandResult { stdout: listing_of(["pieces 1 2 3", "piece 4"]) }
+  })
+}
+
+test "an arc, an ellipse, and each side and corner of a rectangle is one piece" with scenarios {
+  with_tool(() => {
+    input = """
+      <svg xmlns="http://www.w3.org/2000/svg" viewBox="-20 -10 130 100">
+      <path d="M20 35a10 10 0 0120 0v12"/>
+      <circle cx="50" cy="40" r="0"/>
+      <rect width="100" height="60" rx="10" transform="rotate(10)"/>
+      <ellipse cx="70" cy="45" rx="8" ry="4"/>
+      </svg>
+      """
+
+    expect_strokes([input], ["pieces 10 9 8 7 6 5 4 3", "pieces 1 2", "piece 11"])
+  })
+}

@@ -1,30 +1,47 @@
 // Finds the pieces of a design that was saved as an SVG.
 import ../design { Piece }
-import ./document
-import ./mistakes { Mistake }
-import ./shape
+import ../geometry { Span }
+import ./content
+import ./document { Element }
+import ./mistakes { Mistake, Problem }
+import ./transforms { Transform }
 
 // Whether the first character, after any byte order mark and white space, is `<`.
 pub fn is_svg(text: Str) -> Bool { text.trim_prefix("\u{feff}").trim_start().starts_with("<") }
 
 pub fn read(text: Str) -> List<Piece> {
   elements = document.read(text)
-  var pieces = List<Piece>(), waiting: List<Size> = [0]
-  while waiting.pop() is some(at) {
+  var pieces = List<Piece>(), waiting: List<(Size, Transform)> = [(0, transforms.identity)]
+  while waiting.pop() is some((at, outer)) {
     element = elements[at]
-    if not element.is_svg { continue }
-    if at == 0 or element.name is "g" | "a" {
-      waiting.append(element.children.reversed())
-    } else if shape.Kind.from_name(element.name) is some(kind) {
-      segments = shape.segments_of(kind, element) catch problem {
-        fail Mistake { line: element.line, message: "<{element.name}> {problem.message}" }
+    found = content.of(element, is_outer: at == 0) catch problem { fail mistake(element, problem) }
+    match found {
+      :nothing => {}
+      :group(own) => {
+        transform = outer.around(own)
+        for child in element.children.reversed() { waiting.push((child, transform)) }
       }
-
-      for one in segments {
-        pieces.push(Piece { number: pieces.size + 1, spans: one.spans() })
+      :shape(own, segments) => {
+        transform = outer.around(own)
+        for segment in segments {
+          spans = segment.transformed(transform).spans()
+          if not is_within_limit(spans) { fail mistake(element, :far_point) }
+          pieces.push(Piece { number: pieces.size + 1, spans })
+        }
       }
     }
   }
 
   pieces
+}
+
+// A coordinate that overflowed to NaN isn't.
+fn is_within_limit(spans: [Span]) -> Bool {
+  spans.all(span => span.controls().all(at => {
+    at.x.abs() <= design.largest_number and at.y.abs() <= design.largest_number
+  }))
+}
+
+fn mistake(element: Element, problem: Problem) -> Mistake {
+  Mistake { line: element.line, message: "<{element.name}> {problem.message}" }
 }

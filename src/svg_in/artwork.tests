@@ -1,4 +1,4 @@
-import ../geometry { Span }
+import ../geometry { Bounds, distance, point }
 
 fn spans_in(body: Str) -> List<List<Span>> { read("<svg>{body}</svg>").map(piece => piece.spans) }
 
@@ -37,8 +37,53 @@ test "a mistake names the line on which its element starts" {
     (`<polygon points="0,0 1"/>`, "<polygon> has bad points"),
     (`<polyline points="0,0 1,1px"/>`, "<polyline> has bad points"),
     (`<path d="M0 0H1e301"/>`, "<path> has a number that's too large to compute with"),
+    (`<rect width="-1"/>`, "<rect> has a negative size"),
+    (`<g transform="spin(1)"><line/></g>`, "<g> has a bad transform"),
+    (
+      `<line x2="1e300" transform="scale(1.1)"/>`,
+      "<line> has a point that's too far out to compute with",
+    ),
+    (
+      `<circle r="1e300" transform="scale(1e300)"/>`,
+      "<circle> has a point that's too far out to compute with",
+    ),
+    (`<path d="m1e300,0h1e300"/>`, "<path> has a point that's too far out to compute with"),
   )
 
   expect read("<svg>\n<line/>\n{element.replace(" ", "\n")}</svg>") fails mistake
     and mistake == Mistake { line: 3, message }
+}
+
+test "transforms apply from the innermost out, the outer svg's included" {
+  text = """
+    <svg transform="translate(0 100)"><g transform="scale(2 1)"><a transform="rotate(90)">
+    <path transform="translate(1)" d="M0 0Q3 0 3 3C4 4 5 5 6 7"/></a></g><line x2="1"/></svg>
+    """
+
+  expect read(text) == design.parse(
+    "curve 0,101 0,104 -6,104\ncurve -6,104 -8,105 -10,106 -14,107\nline 0,100 1,100"
+  )
+}
+
+test "a circle that's turned, mirrored or scaled is still the one that would be typed" {
+  transform = each("rotate(90) scale(2)", "scale(-2 2)", "matrix(1.2 1.6 -1.6 1.2 0 0)")
+  expect spans_in("<circle r='2.5' transform='translate(1 2) {transform}'/>")
+    == typed("circle 1,2 5")
+}
+
+test "a skewed circle or arc has its true box, and a circle starts at its top" {
+  element = each("circle r='3'", "path d='M0-3A3 3 0 1 0 0.000000001-3'")
+  [spans] = spans_in("<{element} transform='matrix(5 0 12 1 0 0)'/>") else panic("it's one piece")
+  Bounds { low, high } = Bounds.around(spans.flat_map(span => span.outermost()))
+  expect distance(low, point(-39, -3)) < 1e-6 and distance(high, point(39, 3)) < 1e-6
+  expect distance(spans[0].start, point(-36, -3)) < 1e-6
+}
+
+test "nothing is drawn under a transform that flattens it" {
+  expect spans_in(`<g transform="scale(0)"><path d="bad"/></g><line transform="scale(1 0)"/>`)
+    .is_empty()
+}
+
+test "a point may be transformed right up to the limit on numbers" {
+  expect spans_in(`<line x2="5e299" transform="scale(-2)"/>`) == typed("line 0,0 -1e300,0")
 }

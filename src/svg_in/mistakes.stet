@@ -7,7 +7,9 @@ pub data Mistake { line: Int, message: Text }
 pub table Problem | message: Str {
   bad_path        | "has bad path data"
   bad_points      | "has bad points"
+  bad_transform   | "has a bad transform"
   bad_number      | "has a bad number"
   negative_size   | "has a negative size"
   huge_number     | "has a number that's too large to compute with"
+  far_point       | "has a point that's too far out to compute with"
 }

@@ -80,6 +80,18 @@ pub fn Numbers.eat_letter(edit self) -> u8 {
   letter
 }
 
+// Reads a name and its numbers, such as `scale(2, 3)`, and a comma if there's more after it.
+pub fn Numbers.call(edit self) -> (Text, List<F64>) {
+  name: Text = @input.eat_until('(').trim_end()
+  if not @input.eat("(") { fail @problem }
+  @input.skip_while(spaces)
+  var values = List<F64>()
+  while not @input.eat(")") { values.push(@number()) }
+  if @input.eat_token(",") and @is_at_end() { fail @problem }
+  @input.skip_while(spaces)
+  (name, values)
+}
+
 fn Numbers.skip_separator(edit self) {
   @input.skip_while(spaces)
   if not @input.eat(",") { return }

@@ -1,6 +1,7 @@
 // The parts of a shape's outline, in its own units. Each becomes one piece.
 import ../geometry { Point, Span }
 import ./arcs { Arc, Ellipse }
+import ./transforms { Transform }
 
 pub type Segment =
   | cubic(Span)  // or a line
@@ -14,6 +15,32 @@ pub fn Segment.spans(self) -> List<Span> {
     :quadratic(start, control, end) => [Span.quadratic(start, control, end)]
     :arc(arc) => arc.spans()
     :ellipse(ellipse) => ellipse.spans()
+  }
+}
+
+// This comes before `spans`, so that a curve is just the one that would be typed in its new place,
+// and an arc is cut where it's outermost on the page.
+pub fn Segment.transformed(self, by: Transform) -> Segment {
+  match self {
+    :cubic(span) => :cubic(Span {
+      start: by.place(span.start),
+      start_handle: by.place(span.start_handle),
+      end_handle: by.place(span.end_handle),
+      end: by.place(span.end),
+    })
+    :quadratic(start, control, end) => :quadratic(by.place(start), by.place(control), by.place(end))
+    :arc(arc) => :arc(Arc {
+      start: by.place(arc.start),
+      end: by.place(arc.end),
+      outward: by.stretch(arc.outward),
+      onward: by.stretch(arc.onward),
+      sweep: arc.sweep,
+    })
+    :ellipse(ellipse) => :ellipse(Ellipse {
+      center: by.place(ellipse.center),
+      across: by.stretch(ellipse.across),
+      down: by.stretch(ellipse.down),
+    })
   }
 }
 
