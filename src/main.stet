@@ -93,9 +93,12 @@ fn parse_typed(text: Str) -> List<design.Piece> {
 }
 
 fn parse_svg(text: Str) -> List<design.Piece> {
-  artwork.read(text) catch mistake {
+  found = artwork.read(text) catch mistake {
     fail Failure.bad_design("line {mistake.line}: {mistake.message}")
   }
+
+  for warning in found.warnings { io.print_error("selfdraw: warning: {warning}") }
+  found.pieces
 }
 
 // Returns the pieces, and what their numbers count.

@@ -377,3 +377,56 @@ test "an arc, an ellipse, and each side and corner of a rectangle is one piece" 
     expect_strokes([input], ["pieces 10 9 8 7 6 5 4 3", "pieces 1 2", "piece 11"])
   })
 }
+
+test "a drawing program's file is read without its hidden layer, and its loop closes"
+    with scenarios {
+  with_tool(() => {
+    write_file(
+      "pot.svg",
+      """
+        <?xml version="1.0" encoding="UTF-8" standalone="no"?>
+        <!DOCTYPE svg PUBLIC "-//W3C//DTD SVG 1.1//EN" "svg11.dtd">
+        <!-- <line x2="500"/> -->
+        <svg xmlns="http://www.w3.org/2000/svg" xmlns:app="urn:app" width="210mm" height="297mm" viewBox="0 0 210 297">
+          <title>Pot &amp; band</title>
+          <app:view zoom="2"/>
+          <defs><clipPath id="page"><rect width="210" height="297"/></clipPath></defs>
+          <g app:label="sketch" style="opacity:0.5; display: none"><circle cx="50" cy="50" r="200"/></g>
+          <g app:label="ink" style="display:inline" transform="translate(40,30)">
+            <path d="m5 30q25 8 50 0"/>
+            <path d='m10,0 c-30,40 -10,70 0,100 l0,0 h40 c10-30 30-60 0-95 l-39.999-5z'/>
+          </g>
+        </svg>
+        """,
+    )
+
+    expect run_command("pot.svg --frames 5 --plan --gap 0")
+      == CommandResult { stdout: listing_of(["pieces 2 3 4 5", "piece 1"]) }
+  })
+}
+
+test "what's left out is named on standard error, and the rest is drawn" with scenarios {
+  with_tool(() => {
+    input = """
+      <svg xmlns="http://www.w3.org/2000/svg" viewBox="-10 -10 70 70">
+      <rect width="100%" height="100%" fill="white"/>
+      <text x="0" y="50">Week 3</text>
+      <polygon points="20,0 40,30 0,30"/>
+      <path d="M20 20h0"/>
+      </svg>
+      """
+
+    expect run_command("--frames 5 --plan", input) == CommandResult {
+      stdout: listing_of(["pieces 3 2 1", "piece 4"]),
+      stderr: """
+        selfdraw: warning: line 2: <rect> is left out, as its width has a unit other than px
+        selfdraw: warning: line 3: <text> is left out, as it isn't a shape that can be read
+
+        """,
+    }
+
+    only_text = run_command("-t 2s", input: "<svg><text/></svg>")
+    expect only_text.exit_code == 1 and only_text.stdout == ""
+    expect only_text.stderr.ends_with("can be read\nselfdraw: the design has no pieces\n")
+  })
+}

@@ -9,14 +9,19 @@ import ./transforms { Transform }
 // Whether the first character, after any byte order mark and white space, is `<`.
 pub fn is_svg(text: Str) -> Bool { text.trim_prefix("\u{feff}").trim_start().starts_with("<") }
 
-pub fn read(text: Str) -> List<Piece> {
+// There's one warning for each element that would show, and is left out.
+pub data Artwork { pieces: List<Piece>, warnings: List<Text> }
+
+pub fn read(text: Str) -> Artwork {
   elements = document.read(text)
-  var pieces = List<Piece>(), waiting: List<(Size, Transform)> = [(0, transforms.identity)]
+  var pieces = List<Piece>(), warnings = List<Text>()
+  var waiting: List<(Size, Transform)> = [(0, transforms.identity)]
   while waiting.pop() is some((at, outer)) {
     element = elements[at]
     found = content.of(element, is_outer: at == 0) catch problem { fail mistake(element, problem) }
     match found {
       :nothing => {}
+      :left_out(why) => warnings.push("line {element.line}: <{element.name}> is left out, as {why}")
       :group(own) => {
         transform = outer.around(own)
         for child in element.children.reversed() { waiting.push((child, transform)) }
@@ -32,7 +37,7 @@ pub fn read(text: Str) -> List<Piece> {
     }
   }
 
-  pieces
+  Artwork { pieces, warnings }
 }
 
 // A coordinate that overflowed to NaN isn't.

@@ -1,6 +1,8 @@
 import ../geometry { Bounds, distance, point }
 
-fn spans_in(body: Str) -> List<List<Span>> { read("<svg>{body}</svg>").map(piece => piece.spans) }
+fn spans_in(body: Str) -> List<List<Span>> {
+  read("<svg>{body}</svg>").pieces.map(piece => piece.spans)
+}
 
 fn typed(text: Str) -> List<List<Span>> { design.parse(text).map(piece => piece.spans) }
 
@@ -13,7 +15,7 @@ test is_svg {
 
 test "lines are numbered in the file's order, through any groups and links" {
   body = `<line x2="1"/><g><a><line y1="2px"/></a><line x1="3" y2="4"/></g><line/>`
-  expect read("<svg>{body}</svg>")
+  expect read("<svg>{body}</svg>").pieces
     == design.parse("line 0,0 1,0\nline 0,2 0,0\nline 3,0 0,4\nline 0,0 0,0")
 }
 
@@ -60,7 +62,7 @@ test "transforms apply from the innermost out, the outer svg's included" {
     <path transform="translate(1)" d="M0 0Q3 0 3 3C4 4 5 5 6 7"/></a></g><line x2="1"/></svg>
     """
 
-  expect read(text) == design.parse(
+  expect read(text).pieces == design.parse(
     "curve 0,101 0,104 -6,104\ncurve -6,104 -8,105 -10,106 -14,107\nline 0,100 1,100"
   )
 }
@@ -86,4 +88,48 @@ test "nothing is drawn under a transform that flattens it" {
 
 test "a point may be transformed right up to the limit on numbers" {
   expect spans_in(`<line x2="5e299" transform="scale(-2)"/>`) == typed("line 0,0 -1e300,0")
+}
+
+test "what's hidden, is only defined or shows nothing is left out silently, mistakes and all" {
+  name = each(
+    "g display='none'",
+    "a style='display:none'",
+    "text display='none'",
+    "defs",
+    "symbol",
+    "clipPath",
+    "mask",
+    "marker",
+    "pattern",
+    "linearGradient",
+    "filter",
+    "metadata",
+    "title",
+    "desc",
+    "style",
+    "script",
+    "unheard-of",
+    "app:g xmlns:app='urn:app'",
+  )
+
+  inside = `<line x2="1" display="inline"/><path d="bad"/><text/>`
+  expect read("<svg><{name} transform='bad'>{inside}</{name.cut(' ').0}></svg>")
+    == Artwork { pieces: [], warnings: [] }
+}
+
+test "anything else that would show gets one warning, and the rest is drawn" {
+  found = read("""
+    <svg width="100%"><text>Week <tspan>3</tspan></text>
+    <image href="pot.png"/><svg><line x2="5"/><text/></svg>
+    <circle r="-1" cy="2MM" transform="bad"/>
+    <line x2="1" width="1em" stroke-width="1mm" visibility="hidden"><title/></line></svg>
+    """)
+
+  expect found.pieces == design.parse("line 0,0 1,0")
+  expect found.warnings == [
+    "line 1: <text> is left out, as it isn't a shape that can be read",
+    "line 2: <image> is left out, as it isn't a shape that can be read",
+    "line 2: <svg> is left out, as it isn't a shape that can be read",
+    "line 3: <circle> is left out, as its cy has a unit other than px",
+  ]
 }

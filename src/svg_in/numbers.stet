@@ -8,7 +8,7 @@ import ./mistakes { Problem }
 const digits = ascii_set("0123456789")
 
 // Reads the longest number that comes next, if one does. So `1.5.5-2` is three numbers.
-fn eat_number(edit input: Scanner) -> F64? {
+fn eat_numeral(edit input: Scanner) -> Text? {
   var ahead = input
   _ = ahead.eat("+") or ahead.eat("-")
   whole = ahead.eat_while(digits)
@@ -22,10 +22,23 @@ fn eat_number(edit input: Scanner) -> F64? {
     if not exponent.eat_while(digits).is_empty() { ahead = exponent }
   }
 
-  number = ahead.text_since(input.offset()).to_float() else fail Problem.huge_number
-  if number.abs() > design.largest_number { fail Problem.huge_number }
+  numeral: Text = ahead.text_since(input.offset())
   input = ahead
+  numeral
+}
+
+fn eat_number(edit input: Scanner) -> F64? {
+  number = (try eat_numeral(edit input)).to_float() else fail Problem.huge_number
+  if number.abs() > design.largest_number { fail Problem.huge_number }
   number
+}
+
+const other_units = "% mm cm q in pt pc em rem ex rex ch rch cap ic lh rlh vw vh vi vb vmin vmax"
+
+pub fn has_other_unit(text: Str) -> Bool {
+  var input = scan.new(text.trim())
+  eat_numeral(edit input) is not none
+    and other_units.words().any(unit => input.rest.equals_no_case_ascii(unit))
 }
 
 // Returns a position or a size in user units, or none if the element doesn't give it.

@@ -9,8 +9,16 @@ import ./outline { Outline }
 import ./path_data
 import ./segments { Segment }
 
-// These are named as their elements are.
-pub type Kind = path | line | polyline | polygon | rect | circle | ellipse
+// These are named as their elements are. `lengths` lists the attributes that can have a unit.
+pub table Kind | lengths: Str {
+  path         | ""
+  line         | "x1 y1 x2 y2"
+  polyline     | ""
+  polygon      | ""
+  rect         | "x y width height rx ry"
+  circle       | "cx cy r"
+  ellipse      | "cx cy rx ry"
+}
 
 pub fn segments_of(kind: Kind, element: Element) -> List<Segment> {
   match kind {
