@@ -430,3 +430,31 @@ test "what's left out is named on standard error, and the rest is drawn" with sc
     expect only_text.stderr.ends_with("can be read\nselfdraw: the design has no pieces\n")
   })
 }
+
+test "a copy's pieces are numbered where its use stands" with scenarios {
+  with_tool(() => {
+    input = """
+      <svg xmlns="http://www.w3.org/2000/svg" xmlns:xlink="http://www.w3.org/1999/xlink" viewBox="-10 -20 100 100">
+      <use href="#tooth" x="10" transform="scale(2)"/>
+      <line x1="5" y1="30" x2="15" y2="30"/>
+      <use xlink:href="#tooth"/>
+      <use href="#tooth" x="10"/>
+      <defs><g id="tooth"><path d="M0 0 5-8 10 0"/></g></defs>
+      </svg>
+      """
+
+    expect_strokes([input], ["pieces 4 5 6 7 1 2", "piece 3"])
+  })
+}
+
+test "a group that copies itself is refused" with scenarios {
+  with_tool(() => {
+    input = """
+      <svg xmlns="http://www.w3.org/2000/svg">
+      <g id="ring"><line x2="10"/><use href="#ring" y="5"/></g>
+      </svg>
+      """
+
+    expect run_command("--frames 30", input) == refusal(1, "line 2: <use> leads back to itself")
+  })
+}

@@ -1,7 +1,7 @@
 // Finds the pieces of a design that was saved as an SVG.
 import ../design { Piece }
 import ../geometry { Span }
-import ./content
+import ./content { Content }
 import ./document { Element }
 import ./mistakes { Mistake, Problem }
 import ./transforms { Transform }
@@ -12,32 +12,84 @@ pub fn is_svg(text: Str) -> Bool { text.trim_prefix("\u{feff}").trim_start().sta
 // There's one warning for each element that would show, and is left out.
 pub data Artwork { pieces: List<Piece>, warnings: List<Text> }
 
-pub fn read(text: Str) -> Artwork {
+// `limit` is how many elements or pieces `use` may expand the design to.
+pub fn read(text: Str, limit: Size = 1_000_000) -> Artwork {
   elements = document.read(text)
-  var pieces = List<Piece>(), warnings = List<Text>()
-  var waiting: List<(Size, Transform)> = [(0, transforms.identity)]
-  while waiting.pop() is some((at, outer)) {
-    element = elements[at]
-    found = content.of(element, is_outer: at == 0) catch problem { fail mistake(element, problem) }
-    match found {
-      :nothing => {}
-      :left_out(why) => warnings.push("line {element.line}: <{element.name}> is left out, as {why}")
-      :group(own) => {
-        transform = outer.around(own)
-        for child in element.children.reversed() { waiting.push((child, transform)) }
-      }
-      :shape(own, segments) => {
-        transform = outer.around(own)
-        for segment in segments {
-          spans = segment.transformed(transform).spans()
-          if not is_within_limit(spans) { fail mistake(element, :far_point) }
-          pieces.push(Piece { number: pieces.size + 1, spans })
-        }
-      }
+  (contents, placed) = walk(elements, limit)
+  var pieces = List<Piece>()
+  for (at, transform) in placed {
+    some(:shape(_, segments)) = contents[at] else panic("only shapes are placed")
+    for segment in segments {
+      spans = segment.transformed(transform).spans()
+      if not is_within_limit(spans) { fail mistake(elements[at], :far_point) }
+      pieces.push(Piece { number: pieces.size + 1, spans })
     }
   }
 
+  var warnings = List<Text>()
+  for at, element in elements {
+    some(:left_out(why)) = contents[at] else continue
+    warnings.push("line {element.line}: <{element.name}> is left out, as {why}")
+  }
+
   Artwork { pieces, warnings }
+}
+
+type Step = visit(element: Size, outer: Transform) | end_copy(by: Size)
+
+// Returns the content of each element that was reached, and each shape or copy of one, in order,
+// with its whole transform.
+//
+// An element is only read once, and no piece is made yet. So however much copying there is, it
+// doesn't take long to reach the limit on elements and pieces.
+fn walk(elements: [Element], limit: Size) -> (List<Content?>, List<(Size, Transform)>) {
+  ids = document.ids(elements)
+  var contents: List<Content?> = List.filled(elements.size, none)
+  var placed = List<(Size, Transform)>()
+  var is_copying = List.filled(elements.size, false), latest_use: Size? = none
+  var element_count = 0, piece_count = 0
+  var waiting: List<Step> = [:visit(0, transforms.identity)]
+  while waiting.pop() is some(step) {
+    (at, outer) = match step {
+      :visit(element, transform) => (element, transform)
+      :end_copy(by) => {
+        is_copying[by] = false
+        continue
+      }
+    }
+
+    if contents[at] is none {
+      contents[at] = content.of(elements, ids, at) catch problem {
+        fail mistake(elements[at], problem)
+      }
+    }
+
+    element_count += 1
+    match contents[at] else panic("it was just read") {
+      :nothing | :left_out(_) => {}
+      :group(own) => {
+        transform = outer.around(own)
+        for child in elements[at].children.reversed() { waiting.push(:visit(child, transform)) }
+      }
+      :shape(own, segments) => {
+        placed.push((at, outer.around(own)))
+        piece_count += segments.size
+      }
+      :copy_of(own, original) => {
+        if is_copying[at] { fail mistake(elements[at], :circular_use) }
+        is_copying[at] = true
+        latest_use = at
+        waiting.push(:end_copy(at))
+        waiting.push(:visit(original, outer.around(own)))
+      }
+    }
+
+    if latest_use is some(use) and max(element_count, piece_count) > limit {
+      fail mistake(elements[use], :too_many_copies)
+    }
+  }
+
+  (contents, placed)
 }
 
 // A coordinate that overflowed to NaN isn't.

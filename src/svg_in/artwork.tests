@@ -133,3 +133,79 @@ test "anything else that would show gets one warning, and the rest is drawn" {
     "line 3: <circle> is left out, as its cy has a unit other than px",
   ]
 }
+
+test "a copy is moved by its x and y, then by its transform, and not by the original's groups" {
+  body = """
+    <use href="#a" x="1" y="2px" transform="scale(2)"/>
+    <g transform="translate(50)"><line id="a" x2="1" transform="scale(3)"/></g>
+    <use id="b" xmlns:l="http://www.w3.org/1999/xlink" l:href=" #a" y="7"/><use href="#b" y="1"/>
+    """
+
+  expect spans_in(body) == typed("line 2,4 8,4\nline 50,0 53,0\nline 0,7 3,7\nline 0,8 3,8")
+}
+
+test "a shape can be copied out of a hidden group, but not if it's hidden itself" {
+  body = """
+    <g id="a" display="none"><line id="é" x2="1"/><line id="c" x2="2" display="none"/></g>
+    <use href="#a"/><use href="#%C3%A9"/><use href="#c"/><use href="#nothing" display="none"/>
+    """
+
+  expect spans_in(body) == typed("line 0,0 1,0")
+}
+
+test "href wins over xlink:href, and the first of two elements with one id is copied" {
+  body = """
+    <defs><line id="a" x2="1"/><line id="a" x2="2"/><line id="b" x2="3"/></defs>
+    <use xmlns:xlink="http://www.w3.org/1999/xlink" xlink:href="#b" href="#a"/>
+    """
+
+  expect spans_in(body) == typed("line 0,0 1,0")
+}
+
+test "an element is warned of once, however often it's copied" {
+  found = read("""
+    <svg><use href="#a"/><use href="#a"/><use href="#a" x="50%"/>
+    <g id="a"><text/>
+    <use href="#s"/></g>
+    <symbol id="s"><line x2="1"/></symbol></svg>
+    """)
+
+  expect found.pieces.is_empty()
+    and found.warnings == [
+      "line 1: <use> is left out, as its x has a unit other than px",
+      "line 2: <text> is left out, as it isn't a shape that can be read",
+      "line 3: <use> is left out, as it copies a <symbol>",
+    ]
+}
+
+test "a use that would be drawn has to lead to something else in this file" {
+  (body, message) = each(
+    ("\n<use/>", "names nothing in this file"),
+    ("\n<use href='#b'/>", "names nothing in this file"),
+    ("<line id='a'/>\n<use href='other.svg#a'/>", "names nothing in this file"),
+    ("\n<use id='a' href='#a'/>", "leads back to itself"),
+    ("\n<use href='#outer'/>", "leads back to itself"),
+    (
+      "<use href='#a'/><defs><g id='b'><g id='a'>\n<use href='#b'/></g></g></defs>",
+      "leads back to itself",
+    ),
+  )
+
+  expect read("<svg id='outer'>{body}</svg>") fails mistake
+    and mistake == Mistake { line: 2, message: "<use> {message}" }
+  expect spans_in("<defs>{body}</defs>").is_empty()
+}
+
+test "copies may reach the limit on elements or pieces, but not pass it" {
+  (text, count) = each(
+    (`<svg><g id="a"><g/><g/></g><use href="#a"/><g/></svg>`, 9),
+    (`<svg><rect id="a" width="1" height="1"/><use href="#a"/><line/></svg>`, 9),
+  )
+
+  expect read(text, limit: count) succeeds
+  expect read(text, limit: count - 1) fails mistake and mistake.message.contains("over a million")
+}
+
+test "there's no limit without a use" {
+  expect read(`<svg><rect width="1" height="1"/></svg>`, limit: 1).pieces.size == 4
+}

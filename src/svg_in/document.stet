@@ -4,6 +4,7 @@ import xml
 import ./mistakes { Mistake }
 
 const svg_namespace = "http://www.w3.org/2000/svg"
+const xlink_namespace = "http://www.w3.org/1999/xlink"
 
 pub data Element {
   name: Text,
@@ -60,7 +61,25 @@ pub fn read(source: Str) -> List<Element> {
 }
 
 fn attributes_of(tag: xml.StartTag) -> List<(Text, Text)> {
-  tag.attributes.filter(one => one.uri == "").map(one => (one.name, one.value))
+  var kept = List<(Text, Text)>()
+  for one in tag.attributes {
+    if one.uri == "" { kept.push((one.name, one.value)) }
+    if one.uri == xlink_namespace { kept.push(("xlink:{one.name}", one.value)) }
+  }
+
+  kept
+}
+
+// The position of the first element with each id.
+pub type Ids = Map<Text, Size>
+
+pub fn ids(elements: [Element]) -> Ids {
+  var found = Ids()
+  for at, element in elements {
+    if element.get("id") is some(id) and not found.has(id) { found[id] = at }
+  }
+
+  found
 }
 
 // A fault in a start tag belongs to that element, and any other to the element that's still open.

@@ -12,4 +12,7 @@ pub table Problem | message: Str {
   negative_size   | "has a negative size"
   huge_number     | "has a number that's too large to compute with"
   far_point       | "has a point that's too far out to compute with"
+  dangling_use    | "names nothing in this file"
+  circular_use    | "leads back to itself"
+  too_many_copies | "would expand the design to over a million elements or pieces"
 }

@@ -32,7 +32,7 @@ pub fn segments_of(kind: Kind, element: Element) -> List<Segment> {
   }
 }
 
-fn position(element: Element, x: Str, y: Str) -> Point {
+pub fn position(element: Element, x: Str, y: Str) -> Point {
   point(length(element, x) else 0.0, length(element, y) else 0.0)
 }
 
