@@ -1,6 +1,7 @@
 // Reads an SVG's XML as a list of elements. It's flat, so any depth of nesting is safe.
 import scan
 import xml
+import ./entities
 import ./mistakes { Mistake }
 
 const svg_namespace = "http://www.w3.org/2000/svg"
@@ -24,7 +25,7 @@ pub fn Element.get(self, name: Str) -> Str? {
 
 // Returns the elements in the file's order, so the outer `svg` is first.
 pub fn read(source: Str) -> List<Element> {
-  text = source.replace("\r\n", "\n").replace("\r", "\n")
+  text = entities.fill_in(source.replace("\r\n", "\n").replace("\r", "\n"))
   lines = scan.LineIndex.new(text)
 
   // Nothing in a file can outnumber its bytes, so these limits refuse nothing.
