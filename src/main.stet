@@ -10,6 +10,7 @@ import ./page
 import ./plan
 import ./svg
 import ./svg_in/artwork
+import ./svg_in/encoding
 
 // Turns line segments and curves, in any order, into an SVG of a pen drawing them.
 //
@@ -86,7 +87,8 @@ fn read_unless_output(input: Path?, output: Path?) -> List<u8> {
   file.read_all()
 }
 
-fn parse_typed(text: Str) -> List<design.Piece> {
+fn parse_typed(bytes: [u8]) -> List<design.Piece> {
+  text = bytes.utf8() else fail Failure.bad_design("the design isn't UTF-8 text")
   design.parse(text) catch bad {
     fail Failure.bad_design("line {bad.line_number}: {bad.problem.message}")
   }
@@ -103,11 +105,13 @@ fn parse_svg(text: Str) -> List<design.Piece> {
 
 // Returns the pieces, and what their numbers count.
 fn parse_design(bytes: [u8]) -> (List<design.Piece>, Text) {
-  text = bytes.utf8() else fail Failure.bad_design("the design isn't UTF-8 text")
-  is_svg = artwork.is_svg(text)
-  pieces = if is_svg { parse_svg(text) } else { parse_typed(text) }
+  (pieces, noun) = match encoding.svg_text(bytes) {
+    some(text) => (parse_svg(text), "piece")
+    none => (parse_typed(bytes), "line")
+  }
+
   if pieces.is_empty() { fail Failure.bad_design("the design has no pieces") }
-  (pieces, if is_svg { "piece" } else { "line" })
+  (pieces, noun)
 }
 
 fn run(options: Options) {

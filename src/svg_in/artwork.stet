@@ -6,9 +6,6 @@ import ./document { Element }
 import ./mistakes { Mistake, Problem }
 import ./transforms { Transform }
 
-// Whether the first character, after any byte order mark and white space, is `<`.
-pub fn is_svg(text: Str) -> Bool { text.trim_prefix("\u{feff}").trim_start().starts_with("<") }
-
 // There's one warning for each element that would show, and is left out.
 pub data Artwork { pieces: List<Piece>, warnings: List<Text> }
 

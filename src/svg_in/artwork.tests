@@ -6,13 +6,6 @@ fn spans_in(body: Str) -> List<List<Span>> {
 
 fn typed(text: Str) -> List<List<Span>> { design.parse(text).map(piece => piece.spans) }
 
-test is_svg {
-  "<svg/>"               => true
-  "\u{feff} \r\n\t<html" => true
-  "# <svg/>"             => false
-  ""                     => false
-}
-
 test "lines are numbered in the file's order, through any groups and links" {
   body = `<line x2="1"/><g><a><line y1="2px"/></a><line x1="3" y2="4"/></g><line/>`
   expect read("<svg>{body}</svg>").pieces
