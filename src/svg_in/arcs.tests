@@ -11,7 +11,9 @@ test "an arc between two points of an ellipse follows that ellipse, and has its 
   sweep: Sweep,
   is_clockwise: Bool,
 ) {
-  (cos, sin) = (F64(tilt).to_radians().cos(), F64(tilt).to_radians().sin())
+  // Many turns would lose digits as radians, and an exact half of an ellipse magnifies that.
+  radians = F64(Int(tilt).floor_mod(360)).to_radians()
+  (cos, sin) = (radians.cos(), radians.sin())
   radii = point(F64(across), F64(down))
   due = List.filled_by(10 * sweep + 1, step => {
     t = (F64(from) + F64(if is_clockwise { step } else { -step }) / 10).to_radians()
