@@ -73,7 +73,8 @@
 - A `Z` is compared with its subpath's length, itself included, before any transform. If it's too
   short for a piece, the last segment's end moves to the subpath's start. A polygon closes likewise.
 - A `line` with no length is a dot, and so is `M5 5Z`. A move alone, or a second `Z`, adds nothing.
-- Sums of short decimals are exact, so `m0.1 0 l0.2 0` ends just where a typed 0.3 does.
+- Relative moves and transforms are exact for decimals of up to 13 digits, so `m0.1 0 l0.2 0` ends
+  just where a typed 0.3 does.
 - A transform that flattens the page, such as `scale(0)` or `scale(1 0)`, draws nothing, as in SVG.
 - The outer `svg`'s own `transform` and `display` count, as a group's do.
 - If a `rect` or an `ellipse` has only one of `rx` and `ry`, the other is the same. A negative radius
@@ -89,5 +90,6 @@
   element that's left out counts as one, whatever is inside it.
 - Warnings come in the file's order. They're given even if no piece is left, but not with a mistake.
 - If XML is broken between tags or in an end tag, the line is that of the element that's still open.
+- selfdraw's own output is an SVG like any other, so as a design it's drawn with its paper and pen.
 - An SVG is UTF-8, or UTF-16 with a byte order mark, or Latin-1 if it says so.
 - Entities that the DOCTYPE spells out are filled in, up to 10 MB in all. More is a mistake.

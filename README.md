@@ -6,6 +6,7 @@ before the details inside or near them. The pen slows at corners and lifts betwe
 
     stet build -o tmp/selfdraw
     tmp/selfdraw examples/pots.txt --time 30s -o tmp/pots.svg
+    tmp/selfdraw examples/jug.svg --time 20s -o tmp/jug.svg
 
 Open tmp/pots.svg in a browser. It plays once, and ends on the finished drawing. To put it in a
 video, record the window, or use it as a browser source.
@@ -14,9 +15,9 @@ The drawing is centered and scaled to fit. The paper fills any window that's up 
 as it's tall, or as tall as it's wide. A viewer that doesn't animate shows the finished drawing on
 its paper.
 
-## Designs
-A design is a text file with one piece on each line. Use any units, since it's scaled to fit. y
-grows downward, commas count as spaces, and `#` starts a comment.
+## Typed designs
+A typed design is a text file with one piece on each line. Use any units, since it's scaled to fit.
+y grows downward, commas count as spaces, and `#` starts a comment.
 
 | Piece | Meaning |
 |-|-|
@@ -30,6 +31,50 @@ a short one across three o'clock, write `350 370` or `-10 10`.
 
 Ends within the gap are joined, even if their lines run side by side. So fine hatching needs a
 smaller `--gap` than the space between its lines, or the pen inks across their ends.
+
+## Designs from a drawing program
+A design is read as SVG if its first character, after any byte order mark and white space, is `<`.
+Here's a pot with a band and two beads. examples/jug.svg is a fuller one.
+
+    <svg xmlns="http://www.w3.org/2000/svg" viewBox="0 0 60 70">
+      <g fill="none" stroke="black" transform="translate(30 5)">
+        <path d="M-12 0H12C8 15 38 30 14 60H-14C-38 30-8 15-12 0Z"/>
+        <path d="M-18 30q18 8 36 0"/>
+        <circle id="bead" cx="-6" cy="45" r="3"/>
+        <use href="#bead" x="12"/>
+      </g>
+    </svg>
+
+It reads `path`, `line`, `polyline`, `polygon`, `rect`, `circle` and `ellipse`, with their
+`transform` attributes, through any `g` and `a`. A `use` draws a copy.
+
+**Every shape is drawn as its outline, in `--ink`.** Colors, fills, clipping, markers, `visibility`,
+style sheets and all other CSS, such as `transform-origin`, are ignored. So a white or clipped shape
+is drawn in full, and so is one that a style sheet hides.
+
+- Each segment is a piece, and so is a circle, an ellipse, and each side or rounded corner of a
+  rectangle, clockwise from its top side. They're then joined and ordered as typed ones are.
+- A segment with no length is left out, but a subpath with only those is a dot. A shape that SVG
+  doesn't draw, such as a circle of radius 0, has no pieces.
+- A `Z` that's under a ten-thousandth of its subpath's length adds no piece, and the loop still closes.
+- The page is fitted to the pieces, whatever the SVG says of its size or `viewBox`. `--gap` is in its
+  user units, after all transforms.
+- `--plan` numbers the pieces from 1 in the file's order, counting a copy where its `use` stands.
+
+These are left out silently:
+- anything with `display` set to `none`, by that attribute or in its `style`, and all that's inside
+  it. A `use` can still copy a shape out of a hidden group
+- definitions, such as `defs`, `symbol` and `clipPath`, where they stand
+- what shows nothing, such as metadata and a drawing program's own elements
+
+Anything else that would show is left out with a warning that gives its line, and the rest is drawn.
+That's `text`, an `image`, a nested `svg`, a `switch`, a copy of a `symbol`, or a shape with a unit
+other than `px`, like `100%`. To have lettering drawn, convert it to paths before you save.
+
+It's a mistake if the XML is broken, or its outer element isn't `svg`. In something that would be
+drawn, so are bad path data, points, numbers or transforms, a negative size, a point beyond ±1e300,
+and a `use` that leads back to itself or to nothing in this file. No other file is ever opened. An SVG
+is also refused if it has no pieces, or if `use` would expand it to over a million elements or pieces.
 
 ## Outlines
 A pot comes before its band, a tile before its diagonals, and a plate's rim before its spokes. But
@@ -75,13 +120,16 @@ an exact copy is kept too. But a design that's changed on its way through the pi
 can't be recognized: `sort pot.txt | selfdraw -t 2s -o pot.txt` can replace pot.txt. A copy that the
 command isn't allowed to read can't be recognized either.
 
-There's no limit on a design's size, but the time grows with the square of the number of strokes,
-and of ends at one crossing. 10,000 strokes take about a second, and 60,000 about half a minute. A
-very wide `--gap` is slow too: up to 20 seconds for 100,000 pieces.
+Apart from an SVG's copies and entities, there's no limit on a design's size. But the time grows with
+the square of the number of strokes, and of ends at one crossing. 10,000 strokes take about a second,
+and 60,000 about half a minute. A very wide `--gap` is slow too: up to 20 seconds for 100,000 pieces.
+So a small SVG can take very long, if its copies make hundreds of thousands of strokes.
 
 ## What's proved
 The proofs start from the pieces that were read, and stop at the plan that the SVG is written from.
 - Every piece is in exactly one stroke, once.
+- The pieces that were read from an SVG are numbered from 1, with no number skipped or repeated.
+  Finding them, and in the file's order, is only tested.
 - Anywhere on the page, two ends that touch are only left apart if one of them was joined to
   something at least as straight. Ends that don't touch are never joined. Measuring each end's
   position, direction and reach is only tested. So is how a tie is settled, and which pieces are
@@ -106,6 +154,13 @@ The proofs start from the pieces that were read, and stop at the plan that the S
 
 ## What's only tested
 - Reading the pieces from the file, scaling them to the page, and turning `--time` into frames.
+- Each shape in an SVG, and each copy, is drawn once, where its transforms put it, and lines and
+  curves give the same animation as typed ones. src/svg_in/same_as_typed.tests writes generated
+  designs with nested transforms, copies and hidden groups, and requires exactly the typed result.
+  test/svg_shapes.py compares every kind of shape and transform with Chromium's, and is skipped where
+  there's no Chromium. No file from a real drawing program has been tried.
+- What an SVG leaves out, its warnings and its mistakes. test/svg_large.py runs a million pieces and
+  a million elements, and checks that more are refused within seconds.
 - `--out` never replaces the design or an exact copy, whether the design is named, linked to, read by
   `< FILE` or piped in unchanged.
 - The pen slows at corners, and a stroke's time suits its length and its bends.
