@@ -12,7 +12,9 @@ pub data Artwork { pieces: List<Piece>, warnings: List<Text> }
 // `limit` is how many elements or pieces `use` may expand the design to.
 pub fn read(text: Str, limit: Size = 1_000_000) -> Artwork {
   // The pieces are numbered from 1, so no two share a number in a plan.
-  claim if succeeds { every at, piece in result.pieces { piece.number == at + 1 } }
+  claim if succeeds {
+    every at, piece in result.pieces { piece.number == at + 1 }
+  }
 
   elements = document.read(text)
   (contents, placed) = walk(elements, limit)

@@ -1,8 +1,8 @@
 // Reads an SVG's XML as a list of elements. It's flat, so any depth of nesting is safe.
 import scan
-import xml
 import ./entities
 import ./mistakes { Mistake }
+import ./tags { Fault, Tag, Token }
 
 const svg_namespace = "http://www.w3.org/2000/svg"
 const xlink_namespace = "http://www.w3.org/1999/xlink"
@@ -25,47 +25,115 @@ pub fn Element.get(self, name: Str) -> Str? {
 
 // Returns the elements in the file's order, so the outer `svg` is first.
 pub fn read(source: Str) -> List<Element> {
-  text = entities.fill_in(source.replace("\r\n", "\n").replace("\r", "\n"))
-  lines = scan.LineIndex.new(text)
-
-  // Nothing in a file can outnumber its bytes, so these limits refuse nothing.
-  limits = xml.Limits { max_depth: text.size, max_attributes: text.size, skip_doctype: true }
-  var reader = xml.new_reader(text, limits)
-  var elements = List<Element>(), open = List<Size>(), outer_namespace = ""
-  loop {
-    event = reader.next() catch e {
-      fail broken(e, text, open.last().map(at => elements[at].line))
+  with_line_feeds = source.trim_prefix("\u{feff}").replace("\r\n", "\n").replace("\r", "\n")
+  text = entities.fill_in(with_line_feeds)
+  var input = scan.new(text), tree = Tree {}, line = 1
+  while not input.is_at_end() {
+    start = input.offset()
+    is_start_tag = input.rest.bytes is ['<', next, ..] and next is not '/' | '!' | '?'
+    tree.add(tags.next(edit input), line) catch Fault(fault) {
+      fail broken(fault, line, if is_start_tag { none } else { tree.open_line() })
     }
 
-    match event else break {
-      :open => {
-        tag = reader.start_tag()
-        line = lines.line_at(reader.tag_offset())
-        if open.last() is some(parent) {
-          elements[parent].children.push(elements.size)
-        } else if tag.name == "svg" and (tag.uri == svg_namespace or tag.uri == "") {
-          outer_namespace = tag.uri
-        } else {
-          fail Mistake { line, message: "the outer element isn't SVG's <svg>" }
-        }
-
-        open.push(elements.size)
-        is_svg = tag.uri == svg_namespace or tag.uri == outer_namespace
-        elements.push(Element { name: tag.name, is_svg, line, attributes: attributes_of(tag) })
-      }
-      :close => _ = open.pop()
-      :text => {}
-    }
+    line += input.text_since(start).count("\n")
   }
 
-  elements
+  if tree.elements.is_empty() or not tree.open.is_empty() {
+    fail broken(:cut_short, line, tree.open_line())
+  }
+
+  tree.elements
 }
 
-fn attributes_of(tag: xml.StartTag) -> List<(Text, Text)> {
+// A fault in a start tag belongs to that element, and any other to the element that's still open.
+fn broken(fault: Fault, line: Int, open_line: Int?) -> Mistake {
+  place = if open_line is some(other) and other != line { ", on line {line}" } else { "" }
+  Mistake { line: open_line else line, message: "broken XML: {fault.message}{place}" }
+}
+
+// An element whose end tag is still to come, and the prefixes that it gives namespaces to.
+data Open { at: Size, name: Text, prefixes: List<Text> }
+
+// The elements that have been read so far.
+type Tree {
+  elements: List<Element> = [],
+  open: List<Open> = [],
+  namespaces: Map<Text, List<Text>> = Map(),  // for each prefix, with the innermost last
+  outer_namespace: Text = "",
+}
+
+fn Tree.open_line(self) -> Int? { @open.last().map(open => @elements[open.at].line) }
+
+fn Tree.add(edit self, token: Token, line: Int) {
+  match token {
+    :start(tag) => {
+      @start(tag, line)
+      if tag.is_empty { @end(tag.name) }
+    }
+    :end(name) => @end(name)
+    :text => if @open.is_empty() { fail Fault.misplaced }
+    :declaration => if not @elements.is_empty() { fail Fault.misplaced }
+    :ignored => {}
+  }
+}
+
+fn Tree.start(edit self, tag: Tag, line: Int) {
+  prefixes = @declare_namespaces(tag)
+  (namespace, name) = @resolve(tag.name)
+  at = @elements.size
+  if @open.last() is some(parent) {
+    @elements[parent.at].children.push(at)
+  } else if at > 0 {
+    fail Fault.misplaced
+  } else if name == "svg" and (namespace == svg_namespace or namespace == "") {
+    @outer_namespace = namespace
+  } else {
+    fail Mistake { line, message: "the outer element isn't SVG's <svg>" }
+  }
+
+  is_svg = namespace == svg_namespace or namespace == @outer_namespace
+  @elements.push(Element { name, is_svg, line, attributes: @attributes_of(tag) })
+  @open.push(Open { at, name: tag.name, prefixes })
+}
+
+fn Tree.end(edit self, name: Str) {
+  if @open.last()?.name != name { fail Fault.wrong_end_tag }
+  closed = @open.pop() else panic("its name matched")
+  for prefix in closed.prefixes { _ = @namespaces.get_or_insert(prefix, []).pop() }
+}
+
+// Returns the prefixes. The one for names that have none is empty.
+fn Tree.declare_namespaces(edit self, tag: Tag) -> List<Text> {
+  var prefixes = List<Text>()
+  for key, value in tag.attributes {
+    ("xmlns", prefix) = key.cut(':') else continue
+    prefixes.push(prefix else "")
+    @namespaces.get_or_insert(prefix else "", []).push(value)
+  }
+
+  prefixes
+}
+
+// Returns a name's namespace, and the name without its prefix.
+fn Tree.resolve(self, name: Str) -> (Text, Text) {
+  (prefix, some(rest)) = name.cut(':') else return (@namespace_of("") else "", name)
+  if prefix is "xml" | "xmlns" { return (prefix, rest) }  // These are never declared.
+  (@namespace_of(prefix) else fail Fault.unknown_prefix, rest)
+}
+
+fn Tree.namespace_of(self, prefix: Str) -> Text? { (try @namespaces.get(prefix)).last() }
+
+// Keeps SVG's own attributes, which have no prefix, and XLink's, whatever theirs is.
+fn Tree.attributes_of(self, tag: Tag) -> List<(Text, Text)> {
   var kept = List<(Text, Text)>()
-  for one in tag.attributes {
-    if one.uri == "" { kept.push((one.name, one.value)) }
-    if one.uri == xlink_namespace { kept.push(("xlink:{one.name}", one.value)) }
+  for key, value in tag.attributes {
+    if not key.contains(":") {
+      kept.push((key, value))
+      continue
+    }
+
+    (namespace, name) = @resolve(key)
+    if namespace == xlink_namespace { kept.push(("xlink:{name}", value)) }
   }
 
   kept
@@ -81,12 +149,4 @@ pub fn ids(elements: [Element]) -> Ids {
   }
 
   found
-}
-
-// A fault in a start tag belongs to that element, and any other to the element that's still open.
-fn broken(error: xml.ParseError, text: Str, open_line: Int?) -> Mistake {
-  rest = text.bytes[(error.offset else text.size)..]
-  is_in_start_tag = rest is ['<', next, ..] and next is not '/' | '!' | '?'
-  line = if is_in_start_tag { error.line } else { open_line else error.line }
-  Mistake { line, message: "broken XML: {error}" }
 }

@@ -41,3 +41,56 @@ test "the outer element has to be svg" {
   expect read(each("\n<html><svg/></html>", "\n<svg xmlns='urn:other'/>", "\n<SVG/>")) fails mistake
     and mistake == Mistake { line: 2, message: "the outer element isn't SVG's <svg>" }
 }
+
+test "a namespace only lasts to the end of the element that declares it" {
+  elements = read("<svg><g xmlns='urn:app' xml:space='preserve'><line/></g><line/></svg>")
+  expect elements.map(one => one.is_svg) == [true, false, false, true]
+  expect read("<svg><g xmlns:a='urn:a'/><g a:b=''/></svg>") fails mistake
+    and mistake.message == "broken XML: a prefix has no namespace"
+}
+
+test "nothing in a DOCTYPE, a comment, an instruction or CDATA is an element" {
+  elements = read("""
+    <!DOCTYPE svg [<!-- it's ]> --><?app '?><!ATTLIST svg a CDATA "]>">]>
+    <svg id = '&#x41;&lt;>"\t'><!-- <g> --><?app <g>?><![CDATA[<g> & ]]><é-1 /></svg\n> <!---->
+    """)
+
+  expect elements.map(one => one.name) == ["svg", "é-1"] and elements[0].get("id") == `A<>" `
+}
+
+test "XML's syntax is checked throughout" {
+  for body in [
+    "<1g/>",
+    "<a:b:c/>",
+    "< g/>",
+    "<g a/>",
+    "<g a='<'/>",
+    "<g a='1'b='2'/>",
+    "<g/ >",
+    "<g></g a>",
+    "&#0;",
+    "&#xd800;",
+    "&#;",
+    "&amp",
+    "\u{1}",
+    "]]>",
+    "<!-- a -- b -->",
+    "<!g>",
+    "<![CDATA[",
+    "<?app",
+    "<?xml version='1.0'?>",
+    "<!DOCTYPE svg>",
+    "</svg>text<svg>",
+    "</svg></svg>",
+  ] {
+    expect read("<svg>{body}</svg>") fails mistake and mistake.message.starts_with("broken XML: ")
+  }
+}
+
+test "a wrong end tag is reported with both lines" {
+  expect read("<svg>\n<g>\n</svg>") fails mistake
+    and mistake == Mistake {
+      line: 2,
+      message: "broken XML: an end tag doesn't match the element that's open, on line 3",
+    }
+}

@@ -1,4 +1,4 @@
-// Fills in the entities that a DOCTYPE spells out, which the XML reader doesn't do. Illustrator
+// Fills in the entities that a DOCTYPE spells out, before the tags are read. Illustrator
 // writes its namespaces and styles that way. An entity that names another file is never opened.
 import scan { Scanner }
 import ./mistakes { Mistake }
@@ -11,7 +11,7 @@ const name_ends = ascii_set(" \t\n;<&'\"")
 
 type Entities = Map<Text, Text>
 
-// Every element stays on its own line. Anything that's malformed is left for the XML reader.
+// Every element stays on its own line. Anything that's malformed is left to be found later.
 pub fn fill_in(text: Str, limit: Size = most_bytes) -> Text {
   if not text.contains("<!ENTITY") { return text }
   var input = scan.new(text), entities = Entities(), filled = "", room: Int = limit
