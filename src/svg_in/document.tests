@@ -78,6 +78,7 @@ test "XML's syntax is checked throughout" {
     "<!g>",
     "<![CDATA[",
     "<?app",
+    "<?app>?>",
     "<?xml version='1.0'?>",
     "<!DOCTYPE svg>",
     "</svg>text<svg>",

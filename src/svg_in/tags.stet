@@ -60,7 +60,8 @@ fn read_token(edit input: Scanner) -> Token {
 
   if input.eat("<?") {
     target = eat_name(edit input)
-    _ = eat_through(edit input, "?>")
+    rest = eat_through(edit input, "?>")
+    if rest.get(0) is some(first) and not spaces.has(first) { fail Fault.bad_markup }
     return if target == "xml" { :declaration } else { :ignored }
   }
 
