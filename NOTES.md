@@ -1,10 +1,10 @@
 # Notes
 
 ## Open questions
-1. If an element has `display="none"` and also `style="display:inline"`, is it drawn? For now it is,
-   since the style wins in a browser and in a drawing program.
-2. Should a `switch` be read? Illustrator can wrap a whole drawing in one. The ticket doesn't list it,
-   so for now it's left out with a warning.
+1. What if the pauses that `--lift` asks for take up the whole running time, or more? The example's
+   35 pauses of 1s don't fit in 30s. For now the running time wins, as rule 5 says. They're all
+   shortened alike, and the command says so. That leaves the strokes next to no time, so would you
+   rather it were refused?
 
 ## Rules that must always hold
 1. Every piece of my design is drawn, and none is drawn twice.
@@ -24,11 +24,19 @@
 12. Lines and curves give the same animation from an SVG as when I type them, however they're ordered
     or grouped.
 13. Reading an SVG never opens another file.
+14. With `--lift`, the pause is the same between any two strokes, in the plan and in the animation.
+15. `--lift` changes only when things are drawn, and never what's drawn or in what order.
 
 ## Other rules
 - No piece is cut where something meets its middle. It carries straight on.
 - With more strokes and lifts than frames, the running time wins. Some of them then happen between
   two frames, and the command says so.
+- With `--lift`, each lift between two strokes takes that long, to the nearest frame. The pen's
+  arrival, the strokes and its exit share the rest. If that's under a frame each, the pauses still
+  keep their length, and some of the others happen between two frames.
+- The last frame is always the exit's, so that it shows the finished drawing. Pauses that don't fit
+  before it are all shortened to the most whole frames that do, which may be none.
+- Times in the SVG are written to a microsecond, so two pauses of the same frames can differ by one.
 - An end reaches across the gap, but no farther than half the length of the shortest piece that ends
   at the same point. So fine detail isn't joined up by accident.
 - Ends that are exactly their reach apart are joined. To allow for rounding, so may ends that are
@@ -76,6 +84,11 @@
 - Relative moves and transforms are exact for decimals of up to 13 digits, so `m0.1 0 l0.2 0` ends
   just where a typed 0.3 does.
 - A transform that flattens the page, such as `scale(0)` or `scale(1 0)`, draws nothing, as in SVG.
+- A `display` in an element's `style` wins over its attribute.
+- A `switch` is a group that draws one child: the first with no `requiredExtensions`, even an empty
+  one, that's of a kind that can show. If that child is hidden or can't be read, the next doesn't
+  take its place. `systemLanguage` and `requiredFeatures` are ignored.
+- A `use` can copy a child that its `switch` leaves out.
 - The outer `svg`'s own `transform` and `display` count, as a group's do.
 - If a `rect` or an `ellipse` has only one of `rx` and `ry`, the other is the same. A negative radius
   in a path's arc counts as positive.
