@@ -132,7 +132,25 @@ test "a file that differs from the design by a byte is replaced" with scenarios 
 
     // What was saved is an SVG, so it's read as one.
     reread = run_command("old.txt --frames 3 --plan")
-    expect reread.exit_code == 0 and reread.stdout.contains("stroke 1: pieces ")
+    expect reread.exit_code == 0
+      and reread.stdout.lines() == [
+        " start frames  move",
+        "     0      0  lift",
+        "     0      2  stroke 1: pieces 4 3 2 1",
+        "     2      0  lift",
+        "     2      0  stroke 2: pieces 5 6 7 8",
+        "     2      0  lift",
+        "     2      0  stroke 3: pieces 10 9 17 16 15 14 13 12 11",
+        "     2      0  lift",
+        "     2      0  stroke 4: pieces 23 30 29 28 27 26 25 24",
+        "     2      0  lift",
+        "     2      0  stroke 5: pieces 31 36 35 34 33 32",
+        "     2      0  lift",
+        "     2      0  stroke 6: pieces 44 43 42 41 40 39 38 37",
+        "     2      0  lift",
+        "     2      0  stroke 7: pieces 18 22 21 20 19",
+        "     2      1  lift",
+      ]
   })
 }
 
