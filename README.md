@@ -46,7 +46,9 @@ Here's a pot with a band and two beads. examples/jug.svg is a fuller one.
     </svg>
 
 It reads `path`, `line`, `polyline`, `polygon`, `rect`, `circle` and `ellipse`, with their
-`transform` attributes, through any `g` and `a`. A `use` draws a copy.
+`transform` attributes, through any `g` and `a`. A `use` draws a copy. A `switch` is a group that
+draws only one child: the first that has no `requiredExtensions` attribute, passing over definitions
+and things like `title` that never show.
 
 **Every shape is drawn as its outline, in `--ink`.** Colors, fills, clipping, markers, `visibility`,
 style sheets and all other CSS, such as `transform-origin`, are ignored. So a white or clipped shape
@@ -66,10 +68,11 @@ These are left out silently:
   it. A `use` can still copy a shape out of a hidden group
 - definitions, such as `defs`, `symbol` and `clipPath`, where they stand
 - what shows nothing, such as metadata and a drawing program's own elements
+- a `switch`'s other children
 
 Anything else that would show is left out with a warning that gives its line, and the rest is drawn.
-That's `text`, an `image`, a nested `svg`, a `switch`, a copy of a `symbol`, or a shape with a unit
-other than `px`, like `100%`. To have lettering drawn, convert it to paths before you save.
+That's `text`, an `image`, a nested `svg`, a copy of a `symbol`, or a shape with a unit other than
+`px`, like `100%`. To have lettering drawn, convert it to paths before you save.
 
 It's a mistake if the XML is broken, or its outer element isn't `svg`. In something that would be
 drawn, so are bad path data, points, numbers or transforms, a negative size, a point beyond ±1e300,
@@ -156,9 +159,9 @@ The proofs start from the pieces that were read, and stop at the plan that the S
 - Reading the pieces from the file, scaling them to the page, and turning `--time` into frames.
 - Each shape in an SVG, and each copy, is drawn once, where its transforms put it, and lines and
   curves give the same animation as typed ones. src/svg_in/same_as_typed.tests writes generated
-  designs with nested transforms, copies and hidden groups, and requires exactly the typed result.
-  test/svg_shapes.py compares every kind of shape and transform with Chromium's, and is skipped where
-  there's no Chromium. No file from a real drawing program has been tried.
+  designs with nested transforms, copies, switches and hidden groups, and requires exactly the typed
+  result. test/svg_shapes.py compares every kind of shape and transform with Chromium's, and is
+  skipped where there's no Chromium. No file from a real drawing program has been tried.
 - What an SVG leaves out, its warnings and its mistakes. test/svg_large.py runs a million pieces and
   a million elements, and checks that more are refused within seconds.
 - `--out` never replaces the design or an exact copy, whether the design is named, linked to, read by

@@ -476,3 +476,26 @@ test "a group that copies itself is refused" with scenarios {
     expect run_command("--frames 30", input) == refusal(1, "line 2: <use> leads back to itself")
   })
 }
+
+test "a switch draws one child, and a display in a style wins over the attribute" with scenarios {
+  with_tool(() => {
+    write_file(
+      "pot.svg",
+      """
+        <svg xmlns="http://www.w3.org/2000/svg">
+        <switch transform="translate(0 20)">
+        <title>Pot</title>
+        <foreignObject requiredExtensions="http://ns.adobe.com/AdobeIllustrator/10.0/" width="1" height="1"/>
+        <g><path d="M0 0H30"/></g>
+        <circle r="90"/>
+        </switch>
+        <path d="M30 20V0"/>
+        <path d="M2 5H9" display="none" style="display:inline"/>
+        </svg>
+        """,
+    )
+
+    expect run_command("pot.svg --frames 5 --plan")
+      == CommandResult { stdout: listing_of(["pieces 1 2", "piece 3"]) }
+  })
+}

@@ -73,6 +73,11 @@ fn walk(elements: [Element], limit: Size) -> (List<Content?>, List<(Size, Transf
         transform = outer.around(own)
         for child in elements[at].children.reversed() { waiting.push(:visit(child, transform)) }
       }
+      :one_of(own, chosen) => {
+        // The children that are left out aren't visited, but each still counts as an element.
+        element_count += elements[at].children.size - Int(chosen is not none)
+        if chosen is some(child) { waiting.push(:visit(child, outer.around(own))) }
+      }
       :shape(own, segments) => {
         placed.push((at, outer.around(own)))
         piece_count += segments.size

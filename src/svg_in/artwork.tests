@@ -127,6 +127,54 @@ test "anything else that would show gets one warning, and the rest is drawn" {
   ]
 }
 
+test "a switch draws its first child that can show and needs no extension, and no other" {
+  passed_over = each(
+    "",
+    "<title>Pot</title><desc/><metadata/>",
+    "<defs><line x2='7'/></defs><symbol/><clipPath/>",
+    "<unheard-of/><app:line xmlns:app='urn:app'/>",
+    "<foreignObject requiredExtensions='urn:app'/>",
+    "<path requiredExtensions='' d='bad'/>",
+  )
+
+  chosen = each(
+    "<line x2='1'/>",
+    "<line x2='1' systemLanguage='fr' requiredFeatures='urn:app'/>",
+    "<g><line x2='1' requiredExtensions='urn:app'/></g>",
+    "<a><line x2='1'/></a>",
+    "<switch><line x2='1'/><line x2='8'/></switch>",
+    "<use href='#last' transform='scale(0.5)'/>",
+  )
+
+  others = "<text/><path d='bad'/><line id='last' x2='2'/>"
+  expect read(
+    "<svg><switch transform='translate(0 5)'>{passed_over}{chosen}{others}</switch></svg>"
+  ) == Artwork { pieces: design.parse("line 0,5 1,5"), warnings: [] }
+}
+
+test "a switch draws nothing if it's hidden, its choice is, or it has none" {
+  body = each(
+    "<switch display='none'><line/></switch>",
+    "<switch><line display='none'/><line/></switch>",
+    "<switch><title/><line requiredExtensions='urn:app'/></switch>",
+    "<switch/>",
+  )
+
+  expect read("<svg>{body}</svg>") == Artwork { pieces: [], warnings: [] }
+}
+
+test "a switch's choice is warned of if it can't be read" {
+  expect read("<svg><switch>\n<text/><line/></switch></svg>") == Artwork {
+    pieces: [],
+    warnings: ["line 2: <text> is left out, as it isn't a shape that can be read"],
+  }
+}
+
+test "a copy of a switch draws the same child" {
+  expect spans_in("<switch id='a'><line x2='1'/><line x2='2'/></switch><use href='#a' y='3'/>")
+    == typed("line 0,0 1,0\nline 0,3 1,3")
+}
+
 test "a copy is moved by its x and y, then by its transform, and not by the original's groups" {
   body = """
     <use href="#a" x="1" y="2px" transform="scale(2)"/>
@@ -178,6 +226,7 @@ test "a use that would be drawn has to lead to something else in this file" {
     ("<line id='a'/>\n<use href='other.svg#a'/>", "names nothing in this file"),
     ("\n<use id='a' href='#a'/>", "leads back to itself"),
     ("\n<use href='#outer'/>", "leads back to itself"),
+    ("<switch id='a'>\n<use href='#a'/></switch>", "leads back to itself"),
     (
       "<use href='#a'/><defs><g id='b'><g id='a'>\n<use href='#b'/></g></g></defs>",
       "leads back to itself",
@@ -193,6 +242,7 @@ test "copies may reach the limit on elements or pieces, but not pass it" {
   (text, count) = each(
     (`<svg><g id="a"><g/><g/></g><use href="#a"/><g/></svg>`, 9),
     (`<svg><rect id="a" width="1" height="1"/><use href="#a"/><line/></svg>`, 9),
+    (`<svg><switch id="a"><title/><g/><g><g/></g></switch><use href="#a"/></svg>`, 10),
   )
 
   expect read(text, limit: count) succeeds

@@ -12,12 +12,13 @@ pub type Content =
   | nothing
   | left_out(why: Text)  // though it would show
   | group(Transform)
+  | one_of(Transform, child: Size?)  // a switch, and the child that it draws
   | shape(Transform, List<Segment>)
   | copy_of(Transform, original: Size)
 
 // Besides shapes and groups, these are all that show. Inkscape has written text as a flowRoot.
 const unreadable: List<Text> = [
-  "text", "textArea", "flowRoot", "image", "svg", "switch", "foreignObject", "video", "animation",
+  "text", "textArea", "flowRoot", "image", "svg", "foreignObject", "video", "animation",
   "canvas", "iframe", "mesh",
 ]
 
@@ -28,12 +29,29 @@ pub fn of(elements: [Element], ids: Ids, at: Size) -> Content {
     return :group(transform_of(element) else return :nothing)
   }
 
+  if element.name == "switch" {
+    return :one_of(transform_of(element) else return :nothing, chosen_by(element, elements))
+  }
+
   if element.name == "use" { return copy_by(element, elements, ids) }
   if unreadable.has(element.name) { return :left_out("it isn't a shape that can be read") }
   kind = shape.Kind.from_name(element.name) else return :nothing
   if other_unit(element, kind.lengths) is some(why) { return :left_out(why) }
   transform = transform_of(element) else return :nothing
   :shape(transform, shape.segments_of(kind, element))
+}
+
+// As in a browser, a child that's hidden is still chosen, and then the switch draws nothing.
+fn chosen_by(switch: Element, elements: [Element]) -> Size? {
+  switch.children.first_where(child => {
+    can_show(elements[child]) and elements[child].get("requiredExtensions") is none
+  })
+}
+
+fn can_show(element: Element) -> Bool {
+  is_container = element.name is "g" | "a" | "switch" | "use"
+  is_shape = shape.Kind.from_name(element.name) is not none
+  element.is_svg and (is_container or is_shape or unreadable.has(element.name))
 }
 
 fn copy_by(use: Element, elements: [Element], ids: Ids) -> Content {

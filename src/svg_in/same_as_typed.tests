@@ -93,7 +93,7 @@ fn elements_for(marks: [List<Dot>], depth: Int, edit originals: List<Text>, edit
 
   split = rng.below(marks.size + 1)
   (transform, inside) = disguise(marks[..split], edit rng)
-  kind = rng.below(3)
+  kind = rng.below(4)
   shift = if kind == 0 { Dot { x: rng.below(99), y: -rng.below(99) } } else { Dot { x: 0, y: 0 } }
   shifted = inside.map(dots => dots.map(dot => dot.minus(shift)))
   body = elements_for(shifted, depth - 1, edit originals, edit rng)
@@ -104,6 +104,10 @@ fn elements_for(marks: [List<Dot>], depth: Int, edit originals: List<Text>, edit
       "<use href='#n{originals.size - 1}' {place} transform='{transform}'/>"
     }
     1 => "<g transform='{transform}'>{body}</g><g display='none'>{body}</g>"
+    2 => {
+      children = "<g requiredExtensions='urn:app'>{body}</g><g>{body}</g><g>{body}</g>"
+      "<switch transform='{transform}'><desc/>{children}</switch>"
+    }
     else => "<a transform='{transform}'>{body}</a>"
   }
 
