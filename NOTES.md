@@ -35,7 +35,8 @@
   arrival, the strokes and its exit share the rest. If that's under a frame each, the pauses still
   keep their length, and some of the others happen between two frames.
 - The last frame is always the exit's, so that it shows the finished drawing. Pauses that don't fit
-  before it are all shortened to the most whole frames that do, which may be none.
+  before it are all shortened, to the most whole frames that leave one each for the arrival, the
+  strokes and the exit. That may be none.
 - Times in the SVG are written to a microsecond, so two pauses of the same frames can differ by one.
 - An end reaches across the gap, but no farther than half the length of the shortest piece that ends
   at the same point. So fine detail isn't joined up by accident.

@@ -82,6 +82,41 @@ pub fn share(frames: u32, times: [Time]) -> List<Slot> {
   slots
 }
 
+// `times` has a lift, and then a stroke and a lift for each stroke. Each lift between two strokes
+// is a pause of `asked` frames, if they fit. The arrival, the strokes and the exit share the rest.
+pub fn share_with_pauses(frames: u32, times: [Time], asked: Size) -> List<Slot> {
+  require times.size >= 5 and times.size % 2 == 1
+
+  strokes = times.size / 2
+  pause = pause_within(frames, strokes, asked)
+  shares = share(u32(frames - (strokes - 1) * pause), without_pauses(times))
+  var slots = List<Slot>(), paused = 0
+  for at, slot in shares {
+    if 2 <= at <= strokes {
+      slots.push(Slot { first: slot.first + paused, frames: pause })
+      paused += pause
+    }
+
+    slots.push(Slot { first: slot.first + paused, frames: slot.frames })
+  }
+
+  slots
+}
+
+// Pauses fit if they leave the last frame for the exit. Otherwise the running time wins, and they
+// get what's left once the arrival, each stroke and the exit have a frame.
+fn pause_within(frames: u32, strokes: Size, asked: Size) -> Size {
+  require strokes >= 2
+
+  if i128(strokes - 1) * asked < frames { return asked }
+  max(frames - (strokes + 2), 0) / (strokes - 1)
+}
+
+// The times of the arrival, each stroke and the exit.
+fn without_pauses(times: [Time]) -> List<Time> {
+  [times[0]] + List.filled_by(times.size / 2, at => times[2 * at + 1]) + [times[times.size - 1]]
+}
+
 // Two shares that are each less than a frame from their due can't be two frames out of order.
 proof fn keeps_order(spare: Int, total: Int, short: Int, long: Int, fewer: Int, more: Int) {
   require spare >= 0, short <= long

@@ -27,3 +27,28 @@ test "each share is within a frame of its due" (frames: u32, others: List<u32>) 
 test "a share can be all but a whole frame over its due" {
   expect lengths(3_478_025_832, [7, 3_478_025_833]) == [7, 3_478_025_825]
 }
+
+// Three strokes, with a short lift and a long one between them.
+fn paused_lengths(frames: u32, asked: Size) -> List<Size> {
+  share_with_pauses(frames, [1, 4, 1, 2, 900, 1, 2], asked).map(slot => slot.frames)
+}
+
+test "each pause is as long as was asked, and the other moves share the rest" {
+  expect share_with_pauses(34, [1, 9, 5, 2, 1], 30).map(slot => (slot.first, slot.frames))
+    == [(0, 1), (1, 1), (2, 30), (32, 1), (33, 1)]
+  expect paused_lengths(119, 7) == [11, 41, 7, 21, 7, 11, 21]
+}
+
+test "pauses keep their length while they leave a frame for the exit" {
+  expect paused_lengths(25, 10) == [1, 1, 10, 1, 10, 1, 1]
+  expect paused_lengths(24, 10) == [0, 2, 10, 0, 10, 1, 1]
+  expect paused_lengths(21, 10) == [0, 0, 10, 0, 10, 0, 1]
+}
+
+test "pauses that don't fit are shortened alike, to leave a frame for each other move" {
+  asked = each(10, 11, 1 << 56)
+  expect paused_lengths(20, asked) == [1, 1, 7, 1, 7, 1, 2]
+  expect paused_lengths(7, asked) == [1, 1, 1, 1, 1, 1, 1]
+  expect paused_lengths(6, asked) == [1, 1, 0, 1, 0, 1, 2]
+  expect paused_lengths(1, asked) == [0, 0, 0, 0, 0, 0, 1]
+}
