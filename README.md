@@ -93,11 +93,24 @@ NOTES.md has the exact rules.
   In a stroke that crosses itself, a part that it goes round twice counts twice, and the two halves
   of a figure of eight cancel.
 
+## Pauses
+To leave time to name each part, `--lift` makes every lift between two strokes take the same time,
+however far the pen travels. It's written as `--time` is, and rounded to the nearest frame. One that
+rounds to no frames is a wrong option. The strokes, their order and their directions don't change.
+
+    tmp/selfdraw examples/pots.txt --time 60s --lift 1s -o tmp/pots.svg
+
+**The pauses are part of the running time.** Here 35 of them take 35 seconds, and the pen's arrival,
+the 36 strokes and its exit share the other 25. If the pauses leave under a frame for each of those,
+some are instant. If they'd take the whole running time or more, they're all shortened alike, and the
+strokes get next to no time. Either way, the command says so, and you'll want a longer `--time`.
+
 ## Options
 | Option | Meaning |
 |-|-|
 | `--time 30s` or `--frames 900` | the running time. One of the two is needed |
 | `--fps 30` | frames a second |
+| `--lift 1s` | the pause between two strokes. Without it, a lift goes by how far the pen travels |
 | `-o FILE` | where to save. Otherwise it prints |
 | `--gap DISTANCE` | how far apart two ends can be and still touch, in the design's units. It's 0.4% of the design's longer side by default. An end reaches no farther than half its piece's length |
 | `--ink COLOR`, `--paper COLOR` | a CSS color, such as `navy` or `#5a2e1b`. `--paper transparent` leaves the whole window clear, for an overlay |

@@ -26,6 +26,7 @@ data Options {
   time: Duration?,  // the running time, such as 20s or 1m30s
   frames: Frames?,  // the running time in frames, in place of --time
   fps: svg.FrameRate = 30,  // frames a second
+  lift: Duration?,  // the pause between two strokes, such as 1s, as part of the running time
   gap: Gap?,  // join ends this far apart, in the design's units
   ink: Color = colors.rgb(0x5a, 0x2e, 0x1b),  // any CSS color
   paper: Color = colors.rgb(0xf6, 0xec, 0xdc),  // any CSS color, or transparent
@@ -37,6 +38,7 @@ Options is cli.Cli {
   design as "DESIGN",
   out as "-o --out FILE",
   time as "-t --time TIME",
+  lift as "--lift TIME",
   gap as "--gap DISTANCE",
   ink as "--ink COLOR",
   paper as "--paper COLOR"
@@ -54,9 +56,17 @@ const would_overwrite = "--out would overwrite the design"
 fn frame_count(options: Options) -> Frames {
   if options.frames is some(frames) { return frames }
   time = options.time else panic("Options has one or the other")
-  nearest = (time.float_seconds() * F64(options.fps)).round()
-  if nearest < 1 { fail Failure.bad_request("--time is shorter than one frame") }
-  u32(nearest.to_int(1, u32.max_value()) else fail Failure.bad_request("--time is too long"))
+  u32.of(to_frames(time, options.fps, "--time")) else fail Failure.bad_request("--time is too long")
+}
+
+// `option` is the one that gave the time.
+fn to_frames(time: Duration, fps: svg.FrameRate, option: Str) -> Size {
+  nearest = (time.float_seconds() * F64(fps)).round()
+  if nearest < 1 {
+    fail Failure.bad_request("{option} is shorter than one frame")
+  }
+
+  nearest.to_int() else panic("a Duration has fewer frames than microseconds")
 }
 
 fn refuse_same_file(source: io.Stat?, output: Path?) {
@@ -116,12 +126,13 @@ fn parse_design(bytes: [u8]) -> (List<design.Piece>, Text) {
 
 fn run(options: Options) {
   frames = frame_count(options)
+  lift = options.lift.map(time => to_frames(time, options.fps, "--lift"))
   (input, output) = (options.design?.path(), options.out?.path())
   source = read_unless_output(input, output) catch io.Error(e) { fail Failure.bad_request("{e}") }
   (pieces, noun) = parse_design(source)
   fitted = page.fit(pieces)
   gap = options.gap.map(length => fitted.length_of(length)) else joins.default_gap
-  drawing = plan.make(fitted, gap, frames)
+  drawing = plan.make(fitted, gap, frames, lift)
   style = svg.Style {
     ink: options.ink,
     paper: options.paper,
@@ -137,9 +148,18 @@ fn run(options: Options) {
   }
 
   io.save_or_print(output, add => add(text)) catch e { fail Failure.write_failed("{e}") }
+  note_if_hurried(drawing, lift)
+}
 
-  if frames < drawing.slots.size {
-    needed = drawing.slots.size
+fn note_if_hurried(drawing: plan.Plan, lift: Size?) {
+  pauses = drawing.strokes.size - 1
+  needed = i128(pauses) * (lift else 1) + (drawing.slots.size - pauses)
+  if lift is some(asked) and pauses > 0 and drawing.lift_before(1).frames < asked {
+    given = drawing.lift_before(1).frames.with_noun("frame", "frames")
+    io.print_error("selfdraw: note: --lift is cut to {given}, as it needs {needed} frames in all")
+  }
+
+  if drawing.slots.any(slot => slot.frames == 0) {
     io.print_error("selfdraw: note: with under {needed} frames, some strokes or lifts are instant")
   }
 }

@@ -499,3 +499,79 @@ test "a switch draws one child, and a display in a style wins over the attribute
       == CommandResult { stdout: listing_of(["pieces 1 2", "piece 3"]) }
   })
 }
+
+const two_lines = "line 0,0 30,0\nline 0,20 25,20\n"
+
+// The whole listing, from each move's frames.
+fn timed_listing(lengths: [Int], strokes: [Str]) -> Text {
+  var listing = " start frames  move\n"
+  for at, length in lengths {
+    move = if at % 2 == 0 { "lift" } else { "stroke {at / 2 + 1}: {strokes[at / 2]}" }
+    listing.add("{"{lengths[..at].sum()}".pad_start(6)}{"{length}".pad_start(7)}  {move}\n")
+  }
+
+  listing
+}
+
+test "--lift sets each pause between strokes, however far the pen travels" with scenarios {
+  with_tool(() => {
+    expect run_command("--frames 34 --lift 1s --plan", input: two_lines)
+      == CommandResult { stdout: timed_listing([1, 1, 30, 1, 1], ["line 1", "line 2"]) }
+
+    input = "line 0,40 22,40\nline 0,0 30,0\nline 0,4 25,4\n"
+    listing = timed_listing([1, 1, 5, 1, 5, 1, 1], ["line 2", "line 3", "line 1"])
+    expect run_command("--time 1.5s --fps 10 --lift 500ms --plan", input)
+      == CommandResult { stdout: listing }
+    expect run_command("--help").stdout.contains("--lift TIME")
+  })
+}
+
+test "--lift is rounded to the nearest frame, and is refused if that's none" with scenarios {
+  with_tool(() => {
+    for (time, pause) in [("0.26s", 3), ("0.24s", 2), ("50ms", 1), ("1m1s", 610)] {
+      expect run_command("--frames {pause + 4} --fps 10 --lift {time} --plan", input: two_lines)
+        == CommandResult { stdout: timed_listing([1, 1, pause, 1, 1], ["line 1", "line 2"]) }
+    }
+
+    for time in ["10ms", "16ms", "0s"] {
+      for input in [two_lines, plain_pot] {
+        expect run_command("--time 10s --lift {time} --plan", input)
+          == refusal(2, "--lift is shorter than one frame")
+      }
+    }
+
+    for time in ["-1s", "soon", "1"] {
+      expect run_command("cross --time 10s --lift={time}").exit_code == 2
+    }
+  })
+}
+
+test "with only one stroke, --lift changes nothing, however long it is" with scenarios {
+  with_tool(() => {
+    input = "line 0,0 30,0\nline 30,0 30,20\n"
+    expect run_command("--frames 60 --lift 1s --plan", input)
+      == CommandResult { stdout: timed_listing([7, 43, 10], ["lines 1 2"]) }
+    for frames in [1, 2, 3, 60] {
+      expect run_command("--frames {frames} --lift 99999h", input)
+        == run_command("--frames {frames}", input)
+    }
+  })
+}
+
+test "if the pauses leave too little time, the running time is kept, with a note" with scenarios {
+  with_tool(() => {
+    instant = "selfdraw: note: with under 34 frames, some strokes or lifts are instant\n"
+    strokes = ["line 1", "line 2"]
+    expect run_command("--frames 31 --lift 1s --plan", input: two_lines)
+      == CommandResult { stdout: timed_listing([0, 0, 30, 0, 1], strokes), stderr: instant }
+    expect run_command("--frames 30 --lift 1s --plan", input: two_lines) == CommandResult {
+      stdout: timed_listing([1, 1, 26, 1, 1], strokes),
+      stderr: "selfdraw: note: --lift is cut to 26 frames, as it needs 34 frames in all\n",
+    }
+
+    expect run_command("--frames 1 --lift 1s --plan", input: two_lines) == CommandResult {
+      stdout: timed_listing([0, 0, 0, 0, 1], strokes),
+      stderr: "selfdraw: note: --lift is cut to 0 frames, as it needs 34 frames in all\n{instant}",
+    }
+  })
+}

@@ -27,8 +27,9 @@ pub fn Plan.slot_of(self, stroke: Size) -> Slot { @slots[2 * stroke + 1] }
 
 pub fn Plan.last_lift(self) -> Slot { @slots[2 * @strokes.size] }
 
-// `gap` is how far apart two ends may be and still touch, in page units.
-pub fn make(take page: Page, gap: F64, frames: u32) -> Plan {
+// `gap` is how far apart two ends may be and still touch, in page units. `lift` is how many frames
+// to pause between two strokes. Without it, that goes by how far the pen travels.
+pub fn make(take page: Page, gap: F64, frames: u32, lift: Size? = none) -> Plan {
   // Every piece is drawn exactly once.
   claim identical(result.page, page)
   claim every piece in 0..page.pieces.size { strokes.times_drawn(result.strokes, piece) == 1 }
@@ -50,7 +51,7 @@ pub fn make(take page: Page, gap: F64, frames: u32) -> Plan {
   // Stroke times and pen lifts add up to the requested number of frames.
   claim result.slots.size == 2 * result.strokes.size + 1 and timeline.is_back_to_back(result.slots)
   claim result.slots.sum(slot => slot.frames) == frames
-  claim if frames >= result.slots.size {
+  claim if (lift is none or result.strokes.size < 2) and frames >= result.slots.size {
     every slot in result.slots { slot.frames >= 1 }
   }
 
@@ -62,16 +63,23 @@ pub fn make(take page: Page, gap: F64, frames: u32) -> Plan {
     result.paces[at] == pace.along(geometry.flatten(stroke.spans(page.pieces)))
   }
 
-  claim timeline.is_in_proportion(
-    result.slots,
-    frames,
-    move_times(page.pieces, result.strokes, result.paces),
-  )
+  claim if lift is none or result.strokes.size < 2 {
+    timeline.is_in_proportion(
+      result.slots,
+      frames,
+      move_times(page.pieces, result.strokes, result.paces),
+    )
+  }
 
   partners = joins.join(joins.find_ends(page.pieces, gap))
   ordered = strokes_in_order(page.pieces, partners)
   paces = ordered.map(stroke => pace.along(geometry.flatten(stroke.spans(page.pieces))))
-  slots = timeline.share(frames, move_times(page.pieces, ordered, paces))
+  times = move_times(page.pieces, ordered, paces)
+  slots = match lift {
+    some(asked) if ordered.size >= 2 => timeline.share_with_pauses(frames, times, asked)
+    else => timeline.share(frames, times)
+  }
+
   Plan { page, strokes: ordered, paces, slots }
 }
 
