@@ -6,8 +6,8 @@ import ./page
 import ./player { Film, attribute, microseconds }
 import ./shapes { Shape }
 
-fn plan_for(text: Str, frames: u32) -> Plan {
-  plan.make(page.fit(design.parse(text)), joins.default_gap, frames)
+fn plan_for(text: Str, frames: u32, pause: Size? = none) -> Plan {
+  plan.make(page.fit(design.parse(text)), joins.default_gap, frames, pause)
 }
 
 fn style_at(fps: FrameRate) -> Style {
@@ -218,11 +218,20 @@ test "in the paths, pieces that meet are joined, and the straightest pair first"
   }
 }
 
+// In frames. Some of these fit in a generated running time, and some don't.
+type Pause = Int where 1 <= it <= 40
+
 // The plan for a heap of shapes, with gaps to close, and the film that's read back from its SVG.
-fn film_of(heap: [Shape], seed: u64, frames: u32, fps: FrameRate) -> (Plan, Film) {
+fn film_of(
+  heap: [Shape],
+  seed: u64,
+  frames: u32,
+  fps: FrameRate,
+  pause: Size? = none,
+) -> (Plan, Film) {
   lines = scattered(heap, 0.01 * F64(seed % 2), seed)
     .map(((shape, shift)) => shapes.write(shape, false, shift))
-  drawing = plan_for(lines.join("\n"), frames)
+  drawing = plan_for(lines.join("\n"), frames, pause)
   film = player.read(render(drawing, style_at(fps)))
   (drawing, film)
 }
@@ -233,9 +242,10 @@ test "ink never disappears, and it's all there in the last frame" (
   seed: u64,
   extra_frames: u8,
   fps: FrameRate,
+  pause: Pause,
 ) {
   frames = u32(extra_frames) + 1
-  (_, film) = film_of([first] + rest.first_items(8), seed, frames, fps)
+  (_, film) = film_of([first] + rest.first_items(8), seed, frames, fps, each(none, pause))
   expect film.end() == frames * 1_000_000 / fps
 
   // Ink changes evenly between keyframes, but could jump just as a frame starts.
@@ -255,8 +265,10 @@ test "the ink keeps to the plan's frames, and the pen is on its end, or raised i
   seed: u64,
   extra_frames: u8,
   fps: FrameRate,
+  pause: Pause,
 ) {
-  (drawing, film) = film_of([first] + rest.first_items(8), seed, u32(extra_frames) + 1, fps)
+  (drawing, film) =
+    film_of([first] + rest.first_items(8), seed, u32(extra_frames) + 1, fps, each(none, pause))
   expect film.paths.size == drawing.strokes.size
   for move, slot in drawing.slots {
     if slot.frames == 0 { continue }
@@ -294,6 +306,36 @@ test "the ink keeps to the plan's frames, and the pen is on its end, or raised i
   }
 
   expect film.opacity_at(film.end()) == 0
+}
+
+test "a set pause comes between any two paths, which are just those that are drawn without it" (
+  first: Shape,
+  rest: List<Shape>,
+  seed: u64,
+  extra_frames: u8,
+  fps: FrameRate,
+  pause: Pause,
+) {
+  heap = [first] + rest.first_items(8)
+  (_, usual) = film_of(heap, seed, 100, fps)
+  count = usual.paths.size
+  (_, film) = film_of(heap, seed, u32((count - 1) * pause + count + 2 + extra_frames), fps, pause)
+  expect film.paths.map(path => path.spans) == usual.paths.map(path => path.spans)
+  expect film.motions.size == 2 * count + 1
+
+  for next in 1..count {
+    (flight, rise) = (film.motions[2 * next].animation, film.heights[next])
+    expect flight.begin == film.motions[2 * next - 1].animation.end
+    expect film.paths[next].shown_at == flight.end
+    expect (rise.begin, rise.end) == (flight.begin, flight.end)
+
+    // It's less than a microsecond from what was asked for.
+    expect ((flight.end - flight.begin) * fps - pause * 1_000_000).abs() < fps
+
+    // The pen takes its usual way through the air.
+    expect flight.keys == usual.motions[2 * next].animation.keys
+    expect rise.keys == usual.heights[next].keys
+  }
 }
 
 type Arm = Int where 30 <= it <= 100

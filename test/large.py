@@ -50,9 +50,15 @@ def check(name, pieces, expected_strokes, *settings):
     assert len(rows) == 2 * expected_strokes + 1, f"{name}: {len(rows) // 2} strokes"
     paths = xml.fromstring(selfdraw()).findall(".//{*}path")
     assert len(paths) == expected_strokes, f"{name}: {len(paths)} paths"
+    return rows
 
 
 check("lattice", lattice(150), 1 + 2 * 149)  # the border, and each line straight across
 check("sunburst", sunburst(4_000), 2_000, "--gap", "0")  # or the rays' tips would touch
 check("spiral", traced_spiral(100_000), 1)
 check("stippling", stippling(100), 10_000)
+
+# 9,999 pauses of 3 frames fit. Longer ones don't, and are cut to leave each stroke a frame.
+for lift, pause in [("100ms", 3), ("300000000h", 2)]:
+    rows = check(f"--lift {lift}", stippling(100), 10_000, "--lift", lift)
+    assert {int(row[1]) for row in rows[2:-1:2]} == {pause}, f"--lift {lift}: a pause is wrong"

@@ -79,13 +79,18 @@ def watch(svg, frames, fps):
     return json.loads(re.search("<pre>(.*)</pre>", shown)[1])
 
 
-def check(name, design, frames, fps):
-    print(f"{name}, in {frames} frames")
-    while_loading, dots, moments = watch(selfdraw(design, frames, fps), frames, fps)
-    rows = selfdraw(design, frames, fps, "--plan").splitlines()[1:]
+def check(name, design, frames, fps, pause=None):
+    options = ["--lift", f"{pause / fps:.3f}s"] if pause else []
+    print(f"{name}, in {frames} frames", *options)
+    while_loading, dots, moments = watch(selfdraw(design, frames, fps, *options), frames, fps)
+    rows = selfdraw(design, frames, fps, *options, "--plan").splitlines()[1:]
+
+    # With fewer frames than this, some moves are instant, and the pen's arrival may be one.
+    strokes = len(rows) // 2
+    needed = (strokes - 1) * (pause or 1) + strokes + 2
 
     assert set(while_loading) == {"hidden"}, "the drawing shows before it's drawn"
-    assert frames < len(rows) or not any(moments[0]["ink"]), "the page doesn't start blank"
+    assert frames < needed or not any(moments[0]["ink"]), "the page doesn't start blank"
     assert all(share == 1 for share in moments[-3]["ink"]), "the last frame isn't finished"
     assert moments[-2]["opacity"] > 0 and moments[-1]["opacity"] == 0, "the pen doesn't leave on time"
     for half, (before, after) in enumerate(zip(moments, moments[1:])):
@@ -118,4 +123,7 @@ if not shutil.which("chromium"):
 check("pots", POTS, 900, 30)
 check("pots", POTS, 25, 30)  # Some strokes and lifts get no frame.
 check("oddments", ODDMENTS, 200, 7)
+check("oddments", ODDMENTS, 200, 7, pause=9)
+check("pots", POTS, 143, 30, pause=3)  # Every other move gets just one frame.
+check("pots", POTS, 120, 30, pause=3)  # The pauses leave some strokes no frame.
 check("a lone dot", "circle 3,3 0", 12, 24)
