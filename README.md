@@ -161,15 +161,21 @@ The proofs start from the pieces that were read, and stop at the plan that the S
   finishes without a panic, and so does pairing the ends at one crossing.
 - In the order that's chosen for the boxes, the first is the biggest that has no outline. That the
   plan starts with that one is only tested.
-- Strokes and lifts follow each other with no gap, and add up to exactly the number of frames. If
-  there are enough frames, each gets one. The rest are shared in proportion to the time that each
-  would take unhurried, to within a frame. Working out those times is only tested.
+- Strokes and lifts follow each other with no gap, and add up to exactly the number of frames.
+- With `--lift`, every lift between two strokes has the same number of frames. That's the number that
+  was asked for, unless they'd take the whole running time or more. How far they're then shortened is
+  only tested.
+- The other moves, or all of them without `--lift`, share the frames that are left. If there are
+  enough, each gets one. The rest are shared in proportion to the time that each would take
+  unhurried, to within a frame. Working out those times is only tested.
+- The strokes, their order and their directions don't depend on `--lift` or the running time.
 - The last lift always has a frame, so every stroke is done before the last frame starts.
 - A stroke's keyframes go from no ink to all of it, and never back, and each is where its pace has
   got to by then. That there are enough of them to show the pace is only tested.
 
 ## What's only tested
-- Reading the pieces from the file, scaling them to the page, and turning `--time` into frames.
+- Reading the pieces from the file, scaling them to the page, and turning `--time` and `--lift` into
+  frames.
 - Each shape in an SVG, and each copy, is drawn once, where its transforms put it, and lines and
   curves give the same animation as typed ones. src/svg_in/same_as_typed.tests writes generated
   designs with nested transforms, copies, switches and hidden groups, and requires exactly the typed
@@ -188,10 +194,12 @@ The proofs start from the pieces that were read, and stop at the plan that the S
   disappears, that the ink keeps to the plan's frames and pace, that the pen stays on the end of the
   ink, and that it's raised between strokes. That needs no browser, but uses a simple player of its
   own, src/player.tests.
-- How a browser shows it. test/play.py plays the example, dots, gaps, cusps and too short a running
-  time in Chromium, and checks the ink and the pen at every half frame. Only that script checks that
-  nothing shows while the file loads, and it's skipped where there's no Chromium. No other browser
-  has been tried.
+- With `--lift`, each pause in the SVG lasts its frames, to within a microsecond. The paths, and the
+  pen's way through the air, are the same as without it.
+- How a browser shows it. test/play.py plays the example, dots, gaps, cusps, `--lift` and too short a
+  running time in Chromium, and checks the ink and the pen at every half frame. Only that script
+  checks that nothing shows while the file loads, and it's skipped where there's no Chromium. No
+  other browser has been tried.
 - The paper fills the window, and the whole drawing is in view. src/svg.tests works that out for
   generated designs and windows. test/paper.py checks pictures of Chromium's window, with solid,
   half-transparent and transparent paper, and with the animations taken out. It's skipped where

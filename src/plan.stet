@@ -58,7 +58,8 @@ pub fn make(take page: Page, gap: F64, frames: u32, lift: Size? = none) -> Plan 
   // The last frame shows the finished drawing.
   claim if frames > 0 { result.last_lift().frames >= 1 }
 
-  // Each stroke has its own pace, and each move's frames are in proportion to its unhurried time.
+  // Each stroke has its own pace. With no set pauses, each move's frames are in proportion to its
+  // unhurried time.
   claim result.paces.size == result.strokes.size and every at, stroke in result.strokes {
     result.paces[at] == pace.along(geometry.flatten(stroke.spans(page.pieces)))
   }
@@ -69,6 +70,28 @@ pub fn make(take page: Page, gap: F64, frames: u32, lift: Size? = none) -> Plan 
       frames,
       move_times(page.pieces, result.strokes, result.paces),
     )
+  }
+
+  // What's drawn, in what order and which way round, doesn't depend on the lift or the frames.
+  claim result.strokes == strokes_in_order(page.pieces, joined)
+
+  // The pause is the same between any two strokes. It's the one that was asked for, unless that
+  // would take the whole running time. The other moves share the rest.
+  claim if lift is some(asked) and result.strokes.size >= 2 {
+    (pauses, pause) = (result.strokes.size - 1, result.lift_before(1).frames)
+    timeline.has_pauses_of(result.slots, pause)
+      and (if pauses * asked < frames { pause == asked } else { pause <= asked })
+      and timeline.is_in_proportion(
+        timeline.other_moves(result.slots),
+        frames - pauses * pause,
+        timeline.other_moves(move_times(page.pieces, result.strokes, result.paces)),
+      )
+  }
+
+  // Pauses only cost a move its one frame if they fit as they were asked for, but leave too few.
+  claim if lift is some(asked) and asked >= 1 and frames >= result.slots.size {
+    0 < frames - (result.strokes.size - 1) * asked < result.strokes.size + 2
+      or every slot in result.slots { slot.frames >= 1 }
   }
 
   partners = joins.join(joins.find_ends(page.pieces, gap))
