@@ -71,6 +71,8 @@
 - The pen's arrival and its exit count as lifts, so they're inside the running time.
 - `--time` is rounded to the nearest frame. The frame rate is a whole number from 1 to 1,000, there
   are fewer than 2^32 frames, and the ink is at most 200 wide, so that it fits in the margins.
+- A `--time` or `--lift` that's exactly halfway between two numbers of frames may get either. At 100
+  frames a second, 145ms is 14 frames and 155ms is 16.
 - A line of a design ends with LF, CR LF or CR alone.
 - A number in a design can't be beyond ±1e300, and an empty design is refused.
 - If `--out` is the very file that the design is read from, by name, by a link or by `< FILE`, it's

@@ -546,6 +546,20 @@ test "--lift is rounded to the nearest frame, and is refused if that's none" wit
   })
 }
 
+test "at every frame rate, a time that's just off halfway goes to the nearer frame" (frames: u16) {
+  for fps in 1..=1000 {
+    // These are the last whole microsecond before `frames` and a half, and the first one after it.
+    halfway = (2 * Int(frames) + 1) * 500_000
+    (before, after) = ((halfway - 1) / fps * 1us, (halfway / fps + 1) * 1us)
+    expect to_frames(after, fps, "--lift") == Int(frames) + 1
+    if frames == 0 {
+      expect to_frames(before, fps, "--lift") fails Failure.bad_request(_)
+    } else {
+      expect to_frames(before, fps, "--lift") == frames
+    }
+  }
+}
+
 test "with only one stroke, --lift changes nothing, however long it is" with scenarios {
   with_tool(() => {
     input = "line 0,0 30,0\nline 30,0 30,20\n"
