@@ -142,36 +142,45 @@ and 60,000 about half a minute. A very wide `--gap` is slow too: up to 20 second
 So a small SVG can take very long, if its copies make hundreds of thousands of strokes.
 
 ## What's proved
-The proofs start from the pieces that were read, and stop at the plan that the SVG is written from.
+These rules are proved about the plan: which pieces make each stroke, the strokes' order, and their
+frames. **What goes into the plan, and what's made from it, is only tested.** That's reading the
+design, turning `--time` and `--lift` into frames, and writing the SVG or the `--plan` list. It's also
+all the measuring: each end's position, direction and reach, which pieces are dots, each stroke's box
+and area, and how long a stroke or a lift would naturally take.
+
+**Strokes**
 - Every piece is in exactly one stroke, once.
-- The pieces that were read from an SVG are numbered from 1, with no number skipped or repeated.
-  Finding them, and in the file's order, is only tested.
-- Anywhere on the page, two ends that touch are only left apart if one of them was joined to
-  something at least as straight. Ends that don't touch are never joined. Measuring each end's
-  position, direction and reach is only tested. So is how a tie is settled, and which pieces are
-  dots, which join nothing.
-- A stroke only goes from one piece to another where they're joined. It runs from one loose end to
-  another, or all the way round a loop, so the pen lifts at no other join.
-- No stroke is drawn before its outline. What counts as an outline is just what NOTES.md says,
-  overshoot included. So a stroke waits for any bigger box that holds its own, even edge to edge. A
-  level or upright band that overshoots by a hundredth waits too, if its pot's shorter side is at
-  least a quarter of its longer one. No stroke waits for one that's far away, or plainly smaller.
-  All this is about boxes and areas. Measuring those is only tested.
-- Strokes never wait for each other in a ring, and one is always ready. Choosing their order always
-  finishes without a panic, and so does pairing the ends at one crossing.
-- In the order that's chosen for the boxes, the first is the biggest that has no outline. That the
-  plan starts with that one is only tested.
+- An SVG's pieces are numbered from 1, with no number skipped or repeated.
+- The straightest pair is joined first: two ends that touch are only left apart if one of them was
+  joined to something at least as straight. How a tie is settled is only tested.
+- Ends that don't touch are never joined, and a dot joins nothing.
+- A stroke only goes from one piece to another where they're joined. The pen doesn't lift until it
+  reaches a loose end, or has gone all the way round a loop.
+
+**Order**
+- No stroke is drawn before its outline, as NOTES.md defines that by the boxes around them. "Outlines",
+  above, says where boxes guess wrong.
+- So a stroke comes after any other whose box is bigger and holds its own, even edge to edge.
+- A level or upright band comes after its pot, even if it sticks out by a hundredth of the pot's longer
+  side. That's if the pot's shorter side is at least a quarter of its longer one.
+- A stroke that's far away, or plainly smaller, never counts as an outline.
+- Strokes never wait for each other in a ring. Putting their boxes in order always finishes without a
+  crash, and so does pairing the ends at one crossing. Nothing is proved about how long that takes.
+- The biggest stroke that has no outline is chosen to go first. That the plan keeps it first is only
+  tested.
+- The strokes, their order and their directions don't depend on `--lift` or the running time.
+
+**Timing**
 - Strokes and lifts follow each other with no gap, and add up to exactly the number of frames.
-- With `--lift`, every lift between two strokes has the same number of frames. That's the number that
+- With `--lift`, every pause between two strokes has the same number of frames. That's the number that
   was asked for, unless they'd take the whole running time or more. How far they're then shortened is
   only tested.
-- The other moves, or all of them without `--lift`, share the frames that are left. If there are
-  enough, each gets one. The rest are shared in proportion to the time that each would take
-  unhurried, to within a frame. Working out those times is only tested.
-- The strokes, their order and their directions don't depend on `--lift` or the running time.
-- The last lift always has a frame, so every stroke is done before the last frame starts.
-- A stroke's keyframes go from no ink to all of it, and never back, and each is where its pace has
-  got to by then. That there are enough of them to show the pace is only tested.
+- All the other strokes and lifts share the frames that are left. If there are enough, each gets one.
+  The rest are shared in proportion to the time that each would naturally take, to within a frame.
+- Every stroke is done before the last frame starts.
+- A stroke's ink is timed by a list of moments, each with how much is drawn by then. The list goes
+  from no ink to all of it, never goes back, and agrees with the pen's pace. That it has enough moments
+  to show the pen slowing is only tested.
 
 ## What's only tested
 - Reading the pieces from the file, scaling them to the page, and turning `--time` and `--lift` into
@@ -199,7 +208,8 @@ The proofs start from the pieces that were read, and stop at the plan that the S
 - How a browser shows it. test/play.py plays the example, dots, gaps, cusps, `--lift` and too short a
   running time in Chromium, and checks the ink and the pen at every half frame. Only that script
   checks that nothing shows while the file loads, and it's skipped where there's no Chromium. No
-  other browser has been tried.
+  other browser has been tried. It goes by the positions that Chromium reports, and not by the picture,
+  where the pen can run ahead of the ink on a long stroke of small curves. See REVIEWS.md.
 - The paper fills the window, and the whole drawing is in view. src/svg.tests works that out for
   generated designs and windows. test/paper.py checks pictures of Chromium's window, with solid,
   half-transparent and transparent paper, and with the animations taken out. It's skipped where
