@@ -73,3 +73,78 @@ README.md or NOTES.md allows each of these. Each was tried, and could hurt.
   straighter neighbor, and inks across the gap. Bug 2's line of 50,000 pieces is 1,404 strokes, and
   with `--lift` each adds a pause. Should ends that meet exactly be joined first?
 - **A band can come before its dish,** as with a band of 101 across a dish of 100 by 10.
+
+## 2027-01-07, at ea3dd55
+A second look at the same code, where the review above didn't go. Three more bugs, all small. None
+loses a design or a piece. The first question for the owner may matter more than any of them.
+
+### What was tried
+- Where the pen's tip is slowest, in Chromium 156, and its pace on fine zigzags.
+- Pictures of every frame of eight designs, with dots, cusps and doubled lines. No ink vanished, apart
+  from a hairline that flickers at a cusp with `--width 40`.
+- Playing in real time at 1920×1080, with no GPU. 10,000 strokes ran at 44 frames a second, and one
+  stroke of 45,000 pieces at 13. Also the animation in an `img`, an `object` and a web page, and in
+  librsvg, which shows the finished drawing.
+- 48,000 damaged designs and ones with extreme numbers. There was no panic, hang or NaN.
+- 1,500 random path arcs, half of them transformed, against SVG's own formulas. All were within
+  0.05% of their size. Also finely sampled curves, the edges of the rule for `Z`, and a 49 MB photo.
+- `--out` to links, a named pipe and a folder, and by six commands at once. Standard input that's
+  closed or partly read, and odd spellings of times, numbers and colors.
+
+### Bugs
+**1. On a stroke with many small curves, the pen slows in the wrong place.** This tile has a
+scalloped top:
+
+    python3 -c '
+    for i in range(100): print(f"arc {10*i+5},0 5 180 360")
+    print("line 1000,0 1000,500\nline 1000,500 0,500\nline 0,500 0,0")' | selfdraw -t 60s -o tile.svg
+
+Open it in Chromium at 1920×1080, and watch the tip at the bottom right corner.
+- Right: it's slowest at the corner, as SPEC.md and rule 6 say. With a straight top, it is.
+- Seen: it all but stops on the straight bottom edge, 25 pixels short of the corner, in frames 335 to
+  338. It then speeds up, and takes the corner at frame 347, four times as fast.
+- It's the kind of design that shows the last review's bug 1, so check both after a fix. This one
+  shows in the positions that Chromium reports, with no need for pictures.
+
+**2. The pen doesn't slow at all on a fine zigzag.**
+
+    python3 -c '
+    print("line 0,100 1000,100")
+    for i in range(200): print(f"line {3.2*i:.1f},{i%2*3.2} {3.2*(i+1):.1f},{(i+1)%2*3.2}")
+    ' | selfdraw -t 60s --width 1 --plan
+
+- Right: the zigzag is drawn much more slowly than the straight line, by rule 6. It has 199 right
+  angles, and at 1920×1080 its teeth are plain to see.
+- Seen: its length of 905 takes 613 frames, and the straight line's 1,000 takes 661. That's 98% of
+  the straight line's speed. With teeth twice the size, it's 18%.
+- It's worst where a side is about 0.45% of the design's size. At 0.3% and 0.6% the pen does slow.
+
+**3. A path that just overshoots its start gets a stray dot, and an extra pause.**
+
+    echo '<svg><path d="M0 0H100V100H0V0H0.02Z"/></svg>' | selfdraw -t 10s --lift 2s --plan
+
+- Right: one stroke, as with `H0.05`. It's one closed outline. README.md says that so short a `Z` adds
+  no piece, and that a segment with no length is left out unless its subpath has nothing else.
+- Seen: two strokes. After the square, the pen lifts for 2 seconds, and then taps the corner, where
+  there's ink already. That's piece 5, which is written as `M100,100L100,100`.
+
+### For the owner to decide
+README.md and NOTES.md allow each of these, or don't mention it. Each was tried, and none gets a warning.
+- **Specks that nobody can see can take nearly all the time.** This is one unbroken spiral:
+
+      python3 -c '
+      from math import sin, cos, exp, pi
+      at = lambda t: f"{100*exp(-t/5)*cos(t):.6f},{100*exp(-t/5)*sin(t):.6f}"
+      print("<svg><polyline points=\"" + " ".join(at(pi*i/125) for i in range(2001)) + "\"/></svg>")
+      ' | selfdraw -t 20s --plan
+
+  The spiral gets 25 of the 600 frames. For the other 19 seconds, the pen taps its center 215 times.
+  `--gap 0` doesn't help. A heart of 10,000 points likewise spends nearly half its time on 22 specks.
+  Should a tiny piece stay in the line that it's part of?
+- **One stray point off the page shrinks the whole drawing.** Add `<path d="M3000 0z"/>` to
+  examples/jug.svg, and the jug is a blot at one side. Should what's outside the `viewBox` warn?
+- **A very long path can lose a real side to the rule for `Z`.** In a comb of 124 rows, each 1,000
+  long, a closing side of 9 is dropped. The upright side before it is then drawn at a slant.
+- **`--gap` leaves one gap of a loop open.** Of a square's four open corners, three are inked across.
+- **Two animations that are pasted into one web page spoil each other.** The second pen is never
+  raised, and the first is raised in the middle of its strokes. As `img` or `object`, they play side by side.
