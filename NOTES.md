@@ -1,10 +1,7 @@
 # Notes
 
 ## Open questions
-1. What if the pauses that `--lift` asks for take up the whole running time, or more? The example's
-   35 pauses of 1s don't fit in 30s. For now the running time wins, as rule 5 says. They're all
-   shortened alike, and the command says so. That leaves the strokes next to no time, so would you
-   rather it were refused?
+None.
 
 ## Rules that must always hold
 1. Every piece of my design is drawn, and none is drawn twice.
