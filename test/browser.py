@@ -55,10 +55,10 @@ class Browser:
         expression = f"with (document.documentElement) {{ {script} }}"
         return self.call("Runtime.evaluate", expression=expression, returnByValue=True)["result"].get("value")
 
-    def picture_at(self, seconds):
-        """Returns the window's rows of pixels, each as #rrggbbaa."""
+    def picture_at(self, seconds, **options):
+        """Returns the window's rows of pixels, each as #rrggbbaa. A `clip` gives just part of it."""
         self.evaluate(f"pauseAnimations(); setCurrentTime({seconds})")
-        return read_png(base64.b64decode(self.call("Page.captureScreenshot", optimizeForSpeed=True)["data"]))
+        return read_png(base64.b64decode(self.call("Page.captureScreenshot", optimizeForSpeed=True, **options)["data"]))
 
 
 def read_png(png):

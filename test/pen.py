@@ -1,0 +1,76 @@
+#!/usr/bin/env python3
+"""Checks in a real browser that the pen is on the end of the ink in the picture, and slows at corners."""
+import math
+import os
+import pathlib
+import shutil
+import subprocess
+import sys
+
+from browser import Browser
+
+FPS = 30
+INK_WIDTH = 4  # the usual one, in page units
+
+BORDER = "".join(f"arc {x},0 5 0 180\n" for x in range(0, 1000, 10))
+TILE = "".join(f"arc {x},0 5 180 360\n" for x in range(5, 1000, 10))
+TILE += "line 1000,0 1000,500\nline 1000,500 0,500\nline 0,500 0,0\n"
+TILE_CORNERS = [(100, 605), (1100, 605)]  # on the page
+
+
+def selfdraw(design, *options):
+    return subprocess.check_output([os.environ["PROGRAM"], *options], input=design, text=True)
+
+
+def play(design, time, window):
+    """Opens a design of one stroke, and returns the frames in which that's being drawn."""
+    browser.open(selfdraw(design, "--time", time, "--ink", "black", "--paper", "white", "--width", "1"), *window)
+    [_, _, stroke, _] = selfdraw(design, "--time", time, "--plan").splitlines()
+    first, count = map(int, stroke.split()[:2])
+    return range(first + 1, first + count)
+
+
+def tips_at(frames, within):
+    """Returns where the tip is in each frame, in the window's pixels or on the page."""
+    origin = {"window": "new DOMMatrix()", "page": "getScreenCTM().inverse()"}[within]
+    return browser.evaluate(f"""pauseAnimations(); {list(frames)}.map(frame => {{
+        setCurrentTime(frame / {FPS});
+        const at = new DOMPoint().matrixTransform(getElementById("raised").getScreenCTM()).matrixTransform({origin});
+        return [at.x, at.y];
+    }})""")
+
+
+def check_ink(name, design, window):
+    """The design has to be drawn from left to right, so that the ink ends where it's farthest right."""
+    print(f"the ink of {name}, in a window of {window}")
+    frames = play(design, "20s", window)[::-97]
+    slack = INK_WIDTH * browser.evaluate("getScreenCTM().a")
+    browser.evaluate("getElementById('pen').style.visibility = 'hidden'")
+    for frame, tip in zip(frames, tips_at(frames, "window")):
+        left, top, side = round(tip[0] - 5 * slack), round(tip[1] - 5 * slack), round(10 * slack)
+        rows = browser.picture_at(frame / FPS, clip=dict(x=left, y=top, width=side, height=side, scale=1))
+        ink = [(left + x + 0.5, top + y + 0.5) for y, row in enumerate(rows) for x, pixel in enumerate(row) if pixel < "#d0"]
+        assert any(math.dist(at, tip) < slack for at in ink), f"the pen is ahead of its ink at frame {frame}"
+        assert max(ink)[0] < tip[0] + slack, f"the ink is ahead of the pen at frame {frame}"
+
+
+def check_corners(name, design, corners):
+    print(f"the corners of {name}")
+    tips = tips_at(play(design, "60s", (1920, 1080)), "page")
+    for corner in corners:
+        near = [(math.dist(at, after), math.dist(at, corner)) for at, after in zip(tips, tips[1:]) if math.dist(at, corner) < 100]
+        _, away = min(near)
+        assert away < INK_WIDTH, f"the pen is slowest {away:.0f} from the corner at {corner}"
+
+
+if not shutil.which("chromium"):
+    pathlib.Path(os.environ["SKIP_FILE"]).write_text("chromium isn't installed")
+    sys.exit(0)
+
+browser = Browser()
+try:
+    for window in [(800, 600), (1280, 720), (1920, 1080), (3840, 2160)]:
+        check_ink("a scalloped border", BORDER, window)
+    check_corners("a scalloped tile", TILE, TILE_CORNERS)
+finally:
+    browser.close()
