@@ -127,6 +127,13 @@ pub fn point_along(spans: [Span], share: F64) -> Point {
   points[points.size - 1]
 }
 
+// A browser cuts corners as it measures a curve, and not always by the same amount. So this
+// returns both extremes: the point by each span's true length, and by its chord.
+pub fn points_along(spans: [Span], share: F64) -> List<Point> {
+  chords = spans.map(span => Span.line(span.start, span.end))
+  [point_along(spans, share), point_along(chords, share)]
+}
+
 // A browser ignores an animation that breaks one of these rules.
 fn read_animation(element: Str, name: Str) -> Animation {
   values = attribute(element, name).split(';').map(value => {

@@ -374,3 +374,56 @@ test "each path's ink grows at its own stroke's pace" (first: Shape, rest: List<
       == keyframes.map(keyframe => (F64(keyframe.time) / 1e6, F64(keyframe.ink) / 1e6))
   }
 }
+
+// Part of a long stroke. Each is hard to measure in its own way.
+type Run = straight | scallops(radius: Radius) | wave(height: u8) | finely_traced(slope: u8)
+type Radius = Int where 1 <= it <= 20
+
+// Returns the run's pieces, which lead to the right from `start`, and where they end.
+fn Run.pieces(self, start: Point) -> (List<Text>, Point) {
+  (x, y) = (start.x, start.y)
+  match self {
+    :straight => (["line {x},{y} {x + 40},{y}"], point(x + 40, y))
+    :scallops(radius) => {
+      r = F64(radius) / 4
+      count = 80 / radius
+      arcs = List.filled_by(count, at => "arc {x + r * F64(2 * at + 1)},{y} {r} 0 180")
+      (arcs, point(x + r * F64(2 * count), y))
+    }
+    :wave(height) => {
+      handles = "{x + 10},{y + F64(height)} {x + 30},{y - F64(height)}"
+      (["curve {x},{y} {handles} {x + 40},{y}"], point(x + 40, y))
+    }
+    :finely_traced(slope) => {
+      points = List.filled_by(1001, at => start + point(0.012, F64(slope) / 20_000) * F64(at))
+      texts = points.map(at => "{at.x},{at.y}")
+      (List.filled_by(1000, at => "line {texts[at]} {texts[at + 1]}"), points[1000])
+    }
+  }
+}
+
+test "the pen and the ink's end are where the pace has got to, however a browser measures curves" (
+  runs: List<Run>,
+) {
+  var lines: List<Text> = ["line -500,-500 -500,0", "line -500,0 0,0"], pen = point(0, 0)
+  for run in runs.first_items(6) {
+    (pieces, end) = run.pieces(pen)
+    lines.append(pieces)
+    pen = end
+  }
+
+  drawing = plan_for(lines.join("\n") + "\nline {pen.x},{pen.y} 500,-500", 15)
+  film = player.read(render(drawing, style_at(30)))
+  for at, path in film.paths {
+    dashes = path.dashes else continue
+    motion = film.motions[2 * at + 1]
+    track = motion.track else panic("the pen follows the path")
+    spans = drawing.strokes[at].spans(drawing.page.pieces)
+    for key, keyframe in drawing.paces[at].keyframes(drawing.slot_of(at).frames) {
+      due = player.point_along(spans, F64(keyframe.ink) / 1e6)
+      seen = player.points_along(path.spans, dashes.keys[key].1.x)
+        + player.points_along(track, motion.animation.keys[key].1.x)
+      expect seen.all(one => geometry.distance(one, due) < 0.5)  // The usual ink is 4 wide.
+    }
+  }
+}

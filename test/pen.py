@@ -15,7 +15,11 @@ INK_WIDTH = 4  # the usual one, in page units
 BORDER = "".join(f"arc {x},0 5 0 180\n" for x in range(0, 1000, 10))
 TILE = "".join(f"arc {x},0 5 180 360\n" for x in range(5, 1000, 10))
 TILE += "line 1000,0 1000,500\nline 1000,500 0,500\nline 0,500 0,0\n"
-TILE_CORNERS = [(100, 605), (1100, 605)]  # on the page
+
+# One stroke goes back and forth in 50 rows of scallops. Halfway, it goes out to a lone corner.
+ROWS = "".join(f"arc {x},{y} 4 0 180\n" for x in range(4, 800, 8) for y in range(0, 1000, 20))
+ROWS += "".join(f"line {x},{y} {x},{y + 20}\n" for x, y in zip([800, 0] * 25, range(0, 980, 20)) if y != 480)
+ROWS += "line 800,480 1000,490\nline 1000,490 800,500\n"
 
 
 def selfdraw(design, *options):
@@ -54,9 +58,10 @@ def check_ink(name, design, window):
         assert max(ink)[0] < tip[0] + slack, f"the ink is ahead of the pen at frame {frame}"
 
 
-def check_corners(name, design, corners):
+def check_corners(name, design, time, corners, part=slice(None)):
+    """`corners` are on the page, and `part` picks the frames in which to look for them."""
     print(f"the corners of {name}")
-    tips = tips_at(play(design, "60s", (1920, 1080)), "page")
+    tips = tips_at(play(design, time, (1920, 1080))[part], "page")
     for corner in corners:
         near = [(math.dist(at, after), math.dist(at, corner)) for at, after in zip(tips, tips[1:]) if math.dist(at, corner) < 100]
         _, away = min(near)
@@ -71,6 +76,7 @@ browser = Browser()
 try:
     for window in [(800, 600), (1280, 720), (1920, 1080), (3840, 2160)]:
         check_ink("a scalloped border", BORDER, window)
-    check_corners("a scalloped tile", TILE, TILE_CORNERS)
+    check_corners("a scalloped tile", TILE, "60s", [(100, 605), (1100, 605)])
+    check_corners("5,000 scallops", ROWS, "20m", [(1100, 590)], part=slice(17_800, 18_200))
 finally:
     browser.close()
