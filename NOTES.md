@@ -23,6 +23,7 @@ None.
 13. Reading an SVG never opens another file.
 14. With `--lift`, the pause is the same between any two strokes, in the plan and in the animation.
 15. `--lift` changes only when things are drawn, and never what's drawn or in what order.
+16. In the picture, the pen is on the end of its ink, and slows where the corners are.
 
 ## Other rules
 - No piece is cut where something meets its middle. It carries straight on.
@@ -34,6 +35,8 @@ None.
 - The last frame is always the exit's, so that it shows the finished drawing. Pauses that don't fit
   before it are all shortened, to the most whole frames that leave one each for the arrival, the
   strokes and the exit. That may be none.
+- While the pen draws, its tip is within the usual ink's width of the ink's end, in windows from
+  800×600 to 3840×2160.
 - Times in the SVG are written to a microsecond, so two pauses of the same frames can differ by one.
 - An end reaches across the gap, but no farther than half the length of the shortest piece that ends
   at the same point. So fine detail isn't joined up by accident.

@@ -15,6 +15,9 @@ The drawing is centered and scaled to fit. The paper fills any window that's up 
 as it's tall, or as tall as it's wide. A viewer that doesn't animate shows the finished drawing on
 its paper.
 
+Curves are written as short straight lines, since a browser only measures those well enough to keep
+the pen on its ink. They're within a tenth of a pixel of the curve, even at 3840×2160.
+
 ## Typed designs
 A typed design is a text file with one piece on each line. Use any units, since it's scaled to fit.
 y grows downward, commas count as spaces, and `#` starts a comment.
@@ -180,7 +183,7 @@ and area, and how long a stroke or a lift would naturally take.
 - Every stroke is done before the last frame starts.
 - A stroke's ink is timed by a list of moments, each with how much is drawn by then. The list goes
   from no ink to all of it, never goes back, and agrees with the pen's pace. That it has enough moments
-  to show the pen slowing is only tested.
+  to show the pen slowing is only tested, and so is fitting it to the lines that are written.
 
 ## What's only tested
 - Reading the pieces from the file, scaling them to the page, and turning `--time` and `--lift` into
@@ -208,8 +211,9 @@ and area, and how long a stroke or a lift would naturally take.
 - How a browser shows it. test/play.py plays the example, dots, gaps, cusps, `--lift` and too short a
   running time in Chromium, and checks the ink and the pen at every half frame. Only that script
   checks that nothing shows while the file loads, and it's skipped where there's no Chromium. No
-  other browser has been tried. It goes by the positions that Chromium reports, and not by the picture,
-  where the pen can run ahead of the ink on a long stroke of small curves. See REVIEWS.md.
+  other browser has been tried. test/pen.py checks pictures of scallops, in windows from 800×600 to
+  3840×2160, for the tip on the end of the ink. It also checks that the pen is slowest at a corner,
+  even after thousands of scallops, and it's skipped likewise.
 - The paper fills the window, and the whole drawing is in view. src/svg.tests works that out for
   generated designs and windows. test/paper.py checks pictures of Chromium's window, with solid,
   half-transparent and transparent paper, and with the animations taken out. It's skipped where

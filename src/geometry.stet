@@ -87,6 +87,15 @@ pub fn Span.direction_at_start(self) -> Point {
   toward.normalize_or_zero()
 }
 
+// How many chords, at even steps of t, keep this close to the span. A chord strays by at most an
+// eighth of the span's acceleration, times the square of its step.
+pub fn Span.chords_within(self, tolerance: F64) -> Int {
+  if @is_line() { return 1 }
+  (first, middle, last) = (@start_handle - @start, @end_handle - @start_handle, @end - @end_handle)
+  acceleration = 6 * max(distance(first, middle), distance(middle, last))
+  max((acceleration / 8 / tolerance).sqrt().ceil().to_int() else panic("it's on the page"), 1)
+}
+
 // Returns the span's ends, and each point where it turns back, across or down. The box around those
 // is the box around the span.
 pub fn Span.outermost(self) -> List<Point> {

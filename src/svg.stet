@@ -5,10 +5,11 @@
 // know neither. A browser needs the rule because it may paint before the animations start, and the
 // whole drawing would flash up and vanish.
 import colors { Color }
-import ./geometry { Point, Span, point }
-import ./pace { Keyframe }
+import ./geometry { Point, point }
+import ./pace { Keyframe, Pace }
 import ./plan { Plan }
 import ./timeline { Slot }
+import ./track { Track }
 
 pub type FrameRate = Int where 1 <= it <= 1000, "has to be from 1 to 1000"
 
@@ -27,13 +28,13 @@ pub fn render(plan: Plan, style: Style) -> Text {
   var pen_moves = ""
   var last_end: Point? = none
   for index, stroke in plan.strokes {
-    spans = stroke.spans(plan.page.pieces)
+    path = track.along(stroke.spans(plan.page.pieces))
     slot = plan.slot_of(index)
-    keyframes = plan.paces[index].keyframes(slot.frames)
-    svg.add(ink(index, spans, keyframes, slot, style.fps))
-    pen_moves.add(lift(last_end, spans[0].start, plan.lift_before(index), style.fps))
-    pen_moves.add(follow_ink(spans, keyframes, slot, style.fps))
-    last_end = spans[spans.size - 1].end
+    keyframes = keyframes_on(path, plan.paces[index], slot)
+    svg.add(ink(index, path, keyframes, slot, style.fps))
+    pen_moves.add(lift(last_end, path.points[0], plan.lift_before(index), style.fps))
+    pen_moves.add(follow_ink(path, keyframes, slot, style.fps))
+    last_end = path.points.last()
   }
 
   pen_moves.add(lift(last_end, none, plan.last_lift(), style.fps))
@@ -57,13 +58,18 @@ fn paper(page_size: Point, color: Color) -> Text {
   "<rect x=\"{corner}\" y=\"{corner}\" width=\"{width}\" height=\"{height}\" fill=\"{color}\"/>"
 }
 
+// A browser goes by shares of the path as it's written.
+fn keyframes_on(path: Track, stroke_pace: Pace, slot: Slot) -> List<Keyframe> {
+  stroke_pace.keyframes(slot.frames).map(one => Keyframe { ..one, ink: path.share_at(one.ink) })
+}
+
 // The path is hidden until its turn, since a round cap shows even with no length. Then its one dash
 // grows until it covers the path.
-fn ink(index: Size, spans: [Span], keyframes: [Keyframe], slot: Slot, fps: FrameRate) -> Text {
-  var svg = "<path id=\"s{index + 1}\" pathLength=\"1\" d=\"{path_data(spans)}\">\n"
+fn ink(index: Size, path: Track, keyframes: [Keyframe], slot: Slot, fps: FrameRate) -> Text {
+  var svg = "<path id=\"s{index + 1}\" pathLength=\"1\" d=\"{path_data(path)}\">\n"
   begin = millionths(microseconds_at(slot.first, fps))
   svg.add("<set attributeName=\"visibility\" to=\"visible\" begin=\"{begin}s\"/>\n")
-  if slot.frames > 0 and not is_dot(spans) {
+  if slot.frames > 0 and not path.is_dot() {
     dashes = keyframes.map(keyframe => "{millionths(keyframe.ink)} 2").join(";")
     svg.add("<animate attributeName=\"stroke-dasharray\" {timing(slot, fps)} ")
     svg.add("keyTimes=\"{key_times(keyframes)}\" values=\"{dashes}\"/>\n")
@@ -101,12 +107,12 @@ fn fades(entrance: Slot, exit: Slot, fps: FrameRate) -> Text {
 }
 
 // The tip takes the same path and keyframes as the ink, so the two can't drift apart.
-fn follow_ink(spans: [Span], keyframes: [Keyframe], slot: Slot, fps: FrameRate) -> Text {
+fn follow_ink(path: Track, keyframes: [Keyframe], slot: Slot, fps: FrameRate) -> Text {
   if slot.frames == 0 { return "" }
-  if is_dot(spans) { return glide(spans[0].start, spans[0].start, slot, fps) }
+  if path.is_dot() { return glide(path.points[0], path.points[0], slot, fps) }
   points = keyframes.map(keyframe => millionths(keyframe.ink)).join(";")
   """
-    <animateMotion {timing(slot, fps)} fill="freeze" calcMode="linear" keyTimes="{key_times(keyframes)}" keyPoints="{points}" path="{path_data(spans)}"/>
+    <animateMotion {timing(slot, fps)} fill="freeze" calcMode="linear" keyTimes="{key_times(keyframes)}" keyPoints="{points}" path="{path_data(path)}"/>
 
     """
 }
@@ -136,29 +142,7 @@ fn glide(from: Point, to: Point, slot: Slot, fps: FrameRate) -> Text {
     """
 }
 
-// A browser can't measure its way along a path that's written with no length.
-fn is_dot(spans: [Span]) -> Bool {
-  spans.all(
-    span => span.controls().all(control => geometry.distance(control, spans[0].start) < 0.1)
-  )
-}
-
-fn path_data(spans: [Span]) -> Text {
-  var pen = coordinates(spans[0].start)
-  var data = "M{pen}"
-  for span in spans {
-    start = coordinates(span.start)
-    if start != pen { data.add("L{start}") }  // This closes the gap between two joined ends.
-    pen = coordinates(span.end)
-    if span.is_line() {
-      data.add("L{pen}")
-    } else {
-      data.add("C{coordinates(span.start_handle)} {coordinates(span.end_handle)} {pen}")
-    }
-  }
-
-  data
-}
+fn path_data(path: Track) -> Text { "M" + path.points.map(coordinates).join("L") }
 
 // Both ends of the slot are rounded, and not its length, so that the next slot starts exactly here.
 fn timing(slot: Slot, fps: FrameRate) -> Text {

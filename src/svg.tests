@@ -1,6 +1,7 @@
+import arrays
 import random
 import ./design
-import ./geometry { Bounds }
+import ./geometry { Bounds, Span }
 import ./joins
 import ./page
 import ./player { Film, attribute, microseconds }
@@ -16,14 +17,14 @@ fn style_at(fps: FrameRate) -> Style {
 
 fn svg_for(text: Str, frames: u32) -> Text { render(plan_for(text, frames), style_at(10)) }
 
-test "a stroke is one path, with its gaps closed" {
+test "a stroke is one path of straight lines, with its gaps closed" {
   spans = [
     Span.line(point(0, 0), point(1.004, 2)),
-    Span.quadratic(point(1, 2), point(4, 2), point(4, 5)),
+    Span.quadratic(point(1, 2), point(1.2, 2), point(1.2, 2.2)),
     Span.line(point(4, 6), point(-0.5, 6)),
   ]
 
-  expect path_data(spans) == "M0,0L1,2C3,2 4,3 4,5L4,6L-0.5,6"
+  expect path_data(track.along(spans)) == "M0,0L1,2L1.15,2.05L1.2,2.2L4,6L-0.5,6"
 }
 
 test "one slot starts exactly when the last one ends" {
@@ -39,14 +40,14 @@ test "a stroke is hidden until its turn, and then its dash grows" {
     ink,
   })
 
-  expect ink(0, [Span.line(point(0, 0), point(9, 0))], keyframes, Slot { first: 5, frames: 20 }, 10)
-    == """
-      <path id="s1" pathLength="1" d="M0,0L9,0">
-      <set attributeName="visibility" to="visible" begin="0.5s"/>
-      <animate attributeName="stroke-dasharray" begin="0.5s" dur="2s" keyTimes="0;0.6;1" values="0 2;0.25 2;1 2"/>
-      </path>
+  path = track.along([Span.line(point(0, 0), point(9, 0))])
+  expect ink(0, path, keyframes, Slot { first: 5, frames: 20 }, 10) == """
+    <path id="s1" pathLength="1" d="M0,0L9,0">
+    <set attributeName="visibility" to="visible" begin="0.5s"/>
+    <animate attributeName="stroke-dasharray" begin="0.5s" dur="2s" keyTimes="0;0.6;1" values="0 2;0.25 2;1 2"/>
+    </path>
 
-      """
+    """
 }
 
 test "a dot just appears" {
@@ -104,6 +105,49 @@ fn mismatch(a: Span, b: Span) -> F64 {
     else panic("there are four")
 }
 
+// Whether these lines follow the span from end to end, so closely that they look as smooth. Their
+// ends are written to a hundredth, and a tenth of a pixel is 0.03 at 3840×2160.
+fn traces(lines: [Span], span: Span) -> Bool {
+  for at, line in reverse lines {
+    for (share, slack) in [(1.0, 0.008), (0.5, 0.03), (0.0, 0.008)] {
+      due = span.at((F64(at) + share) / F64(lines.size))
+      if not line.is_line() or geometry.distance(line.at(share), due) > slack { return false }
+    }
+  }
+
+  true
+}
+
+fn as_written(at: Point) -> Point { at.map(coordinate => coordinate.round_to(2)) }
+
+// Reads each path back from the SVG, with a curve in place of each run of lines that traces one.
+fn paths_for(text: Str, frames: u32) -> List<List<Span>> {
+  drawing = plan_for(text, frames)
+  paths = player.read(render(drawing, style_at(10))).paths
+  List.filled_by(paths.size, index => {
+    lines = paths[index].spans
+    var spans = List<Span>(), next = 0
+    for span in drawing.strokes[index].spans(drawing.page.pieces) {
+      if lines[next].start != as_written(span.start) {
+        spans.push(lines[next])  // It crosses a gap.
+        next += 1
+      }
+
+      var end = next + 1
+      while not traces(lines[next..end], span) {
+        expect end < lines.size
+        end += 1
+      }
+
+      [start, start_handle, end_handle, finish] = arrays.map(span.controls(), as_written)
+      spans.push(Span { start, start_handle, end_handle, end: finish })
+      next = end
+    }
+
+    spans + lines[next..]
+  })
+}
+
 // Moves each shape by up to `wobble`, so that ends nearly touch, and there are gaps to close.
 fn scattered(heap: [Shape], wobble: F64, seed: u64) -> List<(Shape, Point)> {
   var rng = random.new(seed)
@@ -118,10 +162,9 @@ test "the paths draw every piece once, and nothing else but the gaps between the
 ) {
   heap = scattered([first] + rest.first_items(12), each(0.0, 0.01), seed)
   text = heap.map(((shape, shift)) => shapes.write(shape, false, shift)).join("\n")
-  paths = player.read(svg_for(text, u32(frames) + 1)).paths
   var unmatched = List<(Span, Bool)>()
-  for path in paths {
-    for at, span in path.spans { unmatched.push((span, 0 < at < path.spans.size - 1)) }
+  for spans in paths_for(text, u32(frames) + 1) {
+    for at, span in spans { unmatched.push((span, 0 < at < spans.size - 1)) }
   }
 
   for due in shapes.on_page(heap.flat_map(((shape, shift)) => shapes.spans_of(shape, shift))) {
@@ -191,8 +234,7 @@ test "in the paths, pieces that meet are joined, and the straightest pair first"
   text = (lines + others.map(shape => shapes.write(shape, false))).join("\n")
 
   var tips = List<Tip>()
-  for path in player.read(svg_for(text, 100)).paths {
-    spans = path.spans
+  for spans in paths_for(text, 100) {
     if leaves(spans[0]) == point(0, 0) { continue }  // A dot joins nothing.
     is_closed = spans[0].start == spans[spans.size - 1].end
     for at, span in spans {
@@ -370,8 +412,9 @@ test "each path's ink grows at its own stroke's pace" (first: Shape, rest: List<
   for at, path in film.paths {
     dashes = path.dashes else continue
     keyframes = drawing.paces[at].keyframes(drawing.slot_of(at).frames)
+    written = track.along(drawing.strokes[at].spans(drawing.page.pieces))
     expect dashes.keys.map(((time, dash)) => (time, dash.x))
-      == keyframes.map(keyframe => (F64(keyframe.time) / 1e6, F64(keyframe.ink) / 1e6))
+      == keyframes.map(one => (F64(one.time) / 1e6, F64(written.share_at(one.ink)) / 1e6))
   }
 }
 
@@ -417,12 +460,12 @@ test "the pen and the ink's end are where the pace has got to, however a browser
   for at, path in film.paths {
     dashes = path.dashes else continue
     motion = film.motions[2 * at + 1]
-    track = motion.track else panic("the pen follows the path")
+    route = motion.track else panic("the pen follows the path")
     spans = drawing.strokes[at].spans(drawing.page.pieces)
     for key, keyframe in drawing.paces[at].keyframes(drawing.slot_of(at).frames) {
       due = player.point_along(spans, F64(keyframe.ink) / 1e6)
       seen = player.points_along(path.spans, dashes.keys[key].1.x)
-        + player.points_along(track, motion.animation.keys[key].1.x)
+        + player.points_along(route, motion.animation.keys[key].1.x)
       expect seen.all(one => geometry.distance(one, due) < 0.5)  // The usual ink is 4 wide.
     }
   }
