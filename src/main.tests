@@ -589,3 +589,14 @@ test "if the pauses leave too little time, the running time is kept, with a note
     }
   })
 }
+
+test "a path or a polygon that just overshoots its start is one stroke" with scenarios {
+  with_tool(() => {
+    input = `<svg xmlns="http://www.w3.org/2000/svg"><path d="M0 0H100V100H0V0H0.02Z"/><path d="M20 50H80"/></svg>`
+    expect run_command("--frames 64 --lift 2s --plan", input)
+      == CommandResult { stdout: timed_listing([1, 1, 60, 1, 1], ["pieces 4 3 2 1", "piece 5"]) }
+
+    polygon = `<svg xmlns="http://www.w3.org/2000/svg"><polygon points="50,0 100,80 0,80 50,0 50.01,0.01"/><path d="M50 50Z"/></svg>`
+    expect_strokes([polygon], ["pieces 3 2 1", "piece 4"])
+  })
+}
