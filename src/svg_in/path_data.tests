@@ -95,3 +95,25 @@ test "an arc that all but closes is still a whole circle after its Z" {
   expect geometry.flatten(spans).all(at => geometry.distance(at, point(0, -10)).is_near(10, 0.01))
   expect spans[spans.size - 1].reversed().direction_at_start().x > 0.9999
 }
+
+type Offset = Int where -20 <= it <= 20
+
+test "a loop that ends near its start has just the pieces of one that ends on it" (
+  corners: List<(Offset, Offset)>,
+  across: Offset,
+  down: Offset,
+) {
+  sides = corners.first_items(3).map(((x, y)) => "L{x} {y}").join("") + "L100 0L0 100"
+  end = "{across}e-4 {down}e-4"
+  last = each("L{end}", "Q0 0 {end}", "C0 0 {end} {end}", "A9 9 0 0 1 {end}")
+
+  // The last segment either stops just short of the start, or goes on from it.
+  expect drawn("M0 0{sides}L{end}Z") == drawn("M0 0{sides}Z")
+  expect drawn("M0 0{sides}L0 0{last}Z") == drawn("M0 0{sides}Z")
+}
+
+test "a last segment that goes round from the start and back is still a piece after a short Z" {
+  last = each("C50 0 0 50", "Q50 50", "A20 20 0 1 1", "A0.001 50 0 0 1")
+  [_, _, _, spans] = drawn("M0 0H100V100L0 0{last} 0.002 0Z") else panic("there are four pieces")
+  expect geometry.polyline_length(geometry.flatten(spans)) > 40
+}
