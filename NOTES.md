@@ -83,6 +83,8 @@ None.
 - A circle or an ellipse starts at its highest point on the page, as a typed circle does.
 - A `Z` is compared with its subpath's length, itself included, before any transform. If it's too
   short for a piece, the last segment's end moves to the subpath's start. A polygon closes likewise.
+- If that last segment began at the start too, a curve stays a piece unless all its control points are
+  then on the start. An arc stays if it was over twice as long as the `Z`.
 - A `line` with no length is a dot, and so is `M5 5Z`. A move alone, or a second `Z`, adds nothing.
 - Relative moves and transforms are exact for decimals of up to 13 digits, so `m0.1 0 l0.2 0` ends
   just where a typed 0.3 does.

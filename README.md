@@ -62,6 +62,7 @@ is drawn in full, and so is one that a style sheet hides.
 - A segment with no length is left out, but a subpath with only those is a dot. A shape that SVG
   doesn't draw, such as a circle of radius 0, has no pieces.
 - A `Z` that's under a ten-thousandth of its subpath's length adds no piece, and the loop still closes.
+  If that leaves the last segment with no length, it's left out too, and takes no number.
 - The page is fitted to the pieces, whatever the SVG says of its size or `viewBox`. `--gap` is in its
   user units, after all transforms.
 - `--plan` numbers the pieces from 1 in the file's order, counting a copy where its `use` stands.

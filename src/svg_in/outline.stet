@@ -44,8 +44,8 @@ pub fn Outline.close(edit self) {
   if @state is :closed { return }
   gap = segments.distance(@pen, @start)
   if gap > 0 and gap < rounding_share * (gap + @segments[@first..].sum(one => one.length())) {
-    last = @segments.size - 1
-    @segments[last] = @segments[last].ending_at(@start)
+    last = @segments.pop() else panic("the pen has left the start")
+    if last.ending_at(@start) is some(closing) { @segments.push(closing) }
   } else {
     @line_to(@start)
   }

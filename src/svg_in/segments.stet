@@ -63,9 +63,10 @@ pub fn Segment.length(self) -> F64 {
   length
 }
 
-// The same segment, with its end moved a little. A line stays straight.
-pub fn Segment.ending_at(self, end: Point) -> Segment {
-  match self {
+// The same segment, with its end moved a little, or none if that leaves it no length. A line stays
+// straight.
+pub fn Segment.ending_at(self, end: Point) -> Segment? {
+  moved: Segment = match self {
     :cubic(span) => {
       end_handle = if span.end_handle == span.end { end } else { span.end_handle }
       :cubic(Span { ..span, end_handle, end })
@@ -74,4 +75,8 @@ pub fn Segment.ending_at(self, end: Point) -> Segment {
     :arc(arc) => :arc(Arc { ..arc, end })
     :ellipse(_) => panic("an ellipse isn't part of a path")
   }
+
+  // An arc that went a long way round, and not just from one end to the other, becomes a loop.
+  is_loop = self is :arc(arc) and @length() > 2 * distance(arc.start, arc.end)
+  if moved.has_length() or is_loop { moved } else { none }
 }
