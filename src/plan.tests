@@ -60,6 +60,14 @@ test "a long stroke gets more frames than a short one, and a long lift than a sh
   expect plan.last_lift().end() == 300
 }
 
+test "a fine zigzag is drawn at no more than half a long straight line's speed" {
+  corners = List.filled_by(201, at => "{3.2 * F64(at)},{3.2 * F64(at % 2)}")
+  zigzag = List.filled_by(200, at => "line {corners[at]} {corners[at + 1]}")
+  plan = plan_for("line 0,100 1000,100\n" + zigzag.join("\n"), frames: 1800)
+  expect plan.strokes.map(stroke => stroke.entries.size) == [1, 200]
+  expect 905 / F64(plan.slot_of(1).frames) <= 1000 / F64(plan.slot_of(0).frames) / 2
+}
+
 test "shuffling and reversing the pieces changes nothing" (
   first: Shape,
   rest: List<Shape>,
