@@ -52,3 +52,43 @@ test "keyframes follow the pace, and are thinned for a short stroke" {
   expect pace.keyframes(1).map(key => key.time / 10_000) == [0, 50, 100]
   expect pace.keyframes(0).size == 2
 }
+
+type Turn = Int where 55 <= it <= 175
+
+test "a zigzag goes at under half speed, whatever its teeth's size, sharpness or place" (
+  degrees: Turn,
+  lead_in: u8,
+  slant: u8,
+) {
+  straight = along([point(0, 0), point(1000, 0)])
+  half_turn = F64(each(90, degrees)).to_radians() / 2
+  for tenths in 30..=100 {
+    side = F64(tenths) / 10
+    var corners: List<Point> = [point(0, 0)]
+    for at in 0..100 {
+      heading = F64(slant) + if at % 2 == 0 { half_turn } else { -half_turn }
+      length = if at == 0 or at == 99 { side * F64(lead_in % 8) / 8 } else { side }
+      corners.push(corners[at] + point(heading.cos(), heading.sin()) * length)
+    }
+
+    speed = geometry.polyline_length(corners) / F64(along(corners).time())
+    expect speed < 1000 / F64(straight.time()) / 2
+  }
+}
+
+// A circle of short lines, whose ends are rounded to a tenth.
+fn traced_circle(radius: F64, lines: Int) -> List<Point> {
+  List.filled_by(lines + 1, at => {
+    radians = (360 * F64(at) / F64(lines)).to_radians()
+    point((radius * radians.cos()).round_to(1), (radius * radians.sin()).round_to(1))
+  })
+}
+
+test "lone corners and smooth curves have their usual times" {
+  expect [30.0, 50.0, 55.0, 90.0, 180.0].map(degrees => bent_by(degrees).time() / 1000)
+    == [1336, 1384, 1395, 1490, 1738]
+  expect [2.0, 5.0, 40.0, 500.0].map(radius => along(circle_of(radius)).time() / 1000)
+    == [382, 741, 937, 5110]
+  expect [40, 400, 4000].map(lines => along(traced_circle(300, lines)).time() / 1000)
+    == [4635, 3456, 3511]
+}
