@@ -68,6 +68,8 @@ None.
   nearest first, and then whatever else is nearest.
 - An open stroke starts at the end nearer to the pen. A closed one starts at its highest corner, or
   at its highest join if it has no corner, and goes counterclockwise.
+- A zigzag of right angles, with sides from 0.3% to 1% of the design's longer side, goes at no more
+  than half a long straight line's speed. So does one whose turns are anywhere from 55 to 175 degrees.
 - The pen's arrival and its exit count as lifts, so they're inside the running time.
 - `--time` is rounded to the nearest frame. The frame rate is a whole number from 1 to 1,000, there
   are fewer than 2^32 frames, and the ink is at most 200 wide, so that it fits in the margins.

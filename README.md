@@ -15,6 +15,9 @@ The drawing is centered and scaled to fit. The paper fills any window that's up 
 as it's tall, or as tall as it's wide. A viewer that doesn't animate shows the finished drawing on
 its paper.
 
+The pen slows for a zigzag of right angles whose sides are as short as 0.3% of the design's longer
+side. Finer teeth may count as straight.
+
 Curves are written as short straight lines, since a browser only measures those well enough to keep
 the pen on its ink. They're within a tenth of a pixel of the curve, even at 3840×2160.
 
@@ -198,7 +201,7 @@ and area, and how long a stroke or a lift would naturally take.
   a million elements, and checks that more are refused within seconds.
 - `--out` never replaces the design or an exact copy, whether the design is named, linked to, read by
   `< FILE` or piped in unchanged.
-- The pen slows at corners, and a stroke's time suits its length and its bends.
+- The pen slows at corners and on fine zigzags, and a stroke's time suits its length and its bends.
 - Which of the ready strokes comes next, and where it starts. The order is compared with a slow
   model of the rules.
 - Shuffling or reversing the pieces doesn't change the animation.

@@ -14,6 +14,12 @@ const least_steps = 6
 // curve that was traced with many short lines gets the same pace as a true one.
 const bend_steps = 3
 
+// Over that many steps, the turns of a fine zigzag can cancel out. So wherever the line turns by
+// this many degrees within one step on each side, there's a limit on the speed too. A lone corner
+// that's as sharp is already slower than that.
+const corner_degrees = 50.0
+const corner_speed = 170.0
+
 const dot_time = 120_000
 
 pub type Time = Int where it >= 1
@@ -29,7 +35,7 @@ pub fn along(polyline: [Point]) -> Pace {
   if length < 1 { return Pace { step_times: [dot_time] } }
 
   step = length / F64(steps)
-  speeds = speeds_along(resample(polyline, step, steps), step)
+  speeds = speeds_along(resample(polyline, step, steps), step, corners(polyline, step))
   Pace {
     step_times: List.filled_by(steps, at => to_time(2 * step / (speeds[at] + speeds[at + 1]))),
   }
@@ -42,26 +48,48 @@ fn to_time(seconds: F64) -> Time {
   (seconds * 1e6).ceil().to_int(1) else panic("moving takes time")
 }
 
-// Returns `steps + 1` points, each `step` farther along the polyline.
-fn resample(polyline: [Point], step: F64, steps: Int) -> List<Point> {
-  var points: List<Point> = [polyline[0]]
-  var passed = 0.0
-  for at in 1..polyline.size {
-    chord = distance(polyline[at - 1], polyline[at])
-    while points.size < steps and F64(points.size) * step < passed + chord {
-      share = (F64(points.size) * step - passed) / chord
-      points.push(between(polyline[at - 1], polyline[at], share))
-    }
+// A place on a polyline that only moves forward. It's on the line that ends at point `next`.
+type Walk { next: Size = 1, passed: F64 = 0 }
 
-    passed += chord
+// Returns the point that's this far along the polyline, or its end if it's not so long.
+fn Walk.go_to(edit self, polyline: [Point], length: F64) -> Point {
+  while @next < polyline.size {
+    (from, to) = (polyline[@next - 1], polyline[@next])
+    chord = distance(from, to)
+    if length < @passed + chord { return between(from, to, (length - @passed) / chord) }
+    @passed += chord
+    @next += 1
   }
 
+  polyline[polyline.size - 1]
+}
+
+// Returns `steps + 1` points, each `step` farther along the polyline.
+fn resample(polyline: [Point], step: F64, steps: Int) -> List<Point> {
+  var points = List<Point>(), walk = Walk {}
+  for at in 0..steps { points.push(walk.go_to(polyline, F64(at) * step)) }
   points.push(polyline[polyline.size - 1])
   points
 }
 
-// The pen starts and ends almost at rest, and brakes in time for each bend.
-fn speeds_along(points: [Point], step: F64) -> List<F64> {
+// Returns how many steps along the polyline each corner is, to the nearest step.
+fn corners(polyline: [Point], step: F64) -> List<Size> {
+  var found = List<Size>(), behind = Walk {}, ahead = Walk {}, passed = 0.0
+  for at in 1..polyline.size - 1 {
+    here = polyline[at]
+    passed += distance(polyline[at - 1], here)
+    arriving = here - behind.go_to(polyline, max(passed - step, 0.0))
+    leaving = ahead.go_to(polyline, passed + step) - here
+    if angle_between(arriving, leaving) >= corner_degrees.to_radians() {
+      found.push((passed / step).round().to_int() else panic("it's on the page"))
+    }
+  }
+
+  found
+}
+
+// The pen starts and ends almost at rest, and brakes in time for each bend and each corner.
+fn speeds_along(points: [Point], step: F64, at_corners: [Size]) -> List<F64> {
   last = points.size - 1
   var speeds = List.filled_by(points.size, at => {
     around = min(bend_steps, min(at, last - at))
@@ -69,6 +97,8 @@ fn speeds_along(points: [Point], step: F64) -> List<F64> {
     bend = angle_between(points[at] - points[at - around], points[at + around] - points[at])
     speed_at_bend(bend, F64(around) * step)
   })
+
+  for at in at_corners { speeds[at] = min(speeds[at], corner_speed) }
 
   for at in 1..=last {
     speeds[at] = min(speeds[at], speed_after(speeds[at - 1], step))
