@@ -59,3 +59,50 @@ test "agrees with joining the straightest pair over and over" (seed: u64, count:
   ends = rays.map(((heading, x)) => End { spot: Spot { x, y: 0 }, reach: 100, heading })
   if pair_slowly(rays) is some(expected) { expect pair_ends(ends) == expected }
 }
+
+// Of the free ends that touch this one, the best. In a tie, that's the first.
+fn best_of_all(ends: [End], partners: [Size?], end: Size) -> Size? {
+  List
+    .filled_by(ends.size, other => other)
+    .filter(other => other != end and partners[other] is none and touches(ends[end], ends[other]))
+    .min_by(other => awkwardness(ends[end], ends[other]))
+}
+
+// Starting from each end in turn, this follows ever better pairs, and joins the last.
+fn pair_by_searching_all(ends: [End]) -> List<Size?> {
+  var partners: List<Size?> = List.filled(ends.size, none), chain = List<Size>()
+  for first in 0..ends.size {
+    while partners[first] is none {
+      one = chain.pop() else first
+      if partners[one] is not none { continue }
+      other = best_of_all(ends, partners, one) else {
+        if one == first { break } else { continue }
+      }
+
+      rival = best_of_all(ends, partners, other) else one
+      if awkwardness(ends[other], ends[rival]) < awkwardness(ends[other], ends[one]) {
+        chain.extend([one, other])
+      } else {
+        partners[one] = other
+        partners[other] = one
+      }
+    }
+  }
+
+  partners
+}
+
+test "in a crowd full of ties, the joins are those of a search through all the ends" (
+  seed: u64,
+  count: u8,
+  room: u8,
+) {
+  var rng = random.new(seed)
+  ends = List.filled_by(2 * Int(count), _ => End {
+    spot: Spot { x: rng.below(1 + Int(room) / 4), y: rng.below(40) },
+    reach: rng.below(8),
+    heading: rng.below(4) * 9000,
+  })
+
+  expect pair_ends(ends) == pair_by_searching_all(ends)
+}

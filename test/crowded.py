@@ -2,9 +2,10 @@
 """Runs designs whose ends crowd together, and checks that they're planned within seconds."""
 import hashlib
 import os
+import random
 import subprocess
 import time
-from math import cos, sin
+from math import cos, sin, tau
 
 
 def strokes_of(name, design):
@@ -32,3 +33,19 @@ for n, count, digest in [(50_000, 1404, "df3c5a9945d06608"), (100_000, 1594, "13
     strokes = strokes_of(f"a scribble of {n}", scribble(n))
     assert len(strokes) == count, f"{len(strokes)} strokes"
     assert hashlib.sha256("\n".join(strokes).encode()).hexdigest()[:16] == digest, "the strokes have changed"
+
+# In each of these, an end touches under 1% of the others, but a chain of them leads across the page.
+random.seed(1)
+N = 100_000
+crowds = {
+    "random lines": (f"{random.uniform(0, 1000)},{random.uniform(0, 1000)}" for _ in range(N + 1)),
+    "level hatching": (f"{i % 2 * 20},{i / 100}" for i in range(N + 1)),
+    "upright hatching": (f"{i / 100},{i % 2 * 20}" for i in range(N + 1)),
+    "a ring of shading": (
+        f"{(480 + i % 2 * 20) * cos(tau * i / N)},{(480 + i % 2 * 20) * sin(tau * i / N)}" for i in range(N + 1)
+    ),
+}
+
+for name, points in crowds.items():
+    drawn = sorted(int(piece) for stroke in strokes_of(name, polyline(points)) for piece in stroke.split())
+    assert drawn == list(range(1, N + 1)), f"{name}: a piece is lost or repeated"
