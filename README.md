@@ -144,9 +144,10 @@ can't be recognized: `sort pot.txt | selfdraw -t 2s -o pot.txt` can replace pot.
 command isn't allowed to read can't be recognized either.
 
 Apart from an SVG's copies and entities, there's no limit on a design's size. But the time grows with
-the square of the number of strokes, and of ends at one crossing. 10,000 strokes take about a second,
-and 60,000 about half a minute. A very wide `--gap` is slow too: up to 20 seconds for 100,000 pieces.
-So a small SVG can take very long, if its copies make hundreds of thousands of strokes.
+the square of the number of strokes, and of ends that all touch each other. 10,000 strokes take about
+a second, and 60,000 about half a minute. So a small SVG can take very long, if its copies make
+hundreds of thousands of strokes. A scribble of 100,000 pieces takes a second or two. A very wide
+`--gap` is slow if the pieces are long too: 20,000 that cross the page take ten seconds.
 
 ## What's proved
 These rules are proved about the plan: which pieces make each stroke, the strokes' order, and their
@@ -172,7 +173,7 @@ and area, and how long a stroke or a lift would naturally take.
   side. That's if the pot's shorter side is at least a quarter of its longer one.
 - A stroke that's far away, or plainly smaller, never counts as an outline.
 - Strokes never wait for each other in a ring. Putting their boxes in order always finishes without a
-  crash, and so does pairing the ends at one crossing. Nothing is proved about how long that takes.
+  crash, and so does pairing the ends. Nothing is proved about how long that takes.
 - The biggest stroke that has no outline is chosen to go first. That the plan keeps it first is only
   tested.
 - The strokes, their order and their directions don't depend on `--lift` or the running time.
@@ -222,6 +223,8 @@ and area, and how long a stroke or a lift would naturally take.
   generated designs and windows. test/paper.py checks pictures of Chromium's window, with solid,
   half-transparent and transparent paper, and with the animations taken out. It's skipped where
   there's no Chromium too.
+- That scribbles, hatching and random lines of 100,000 pieces are planned within seconds, in
+  test/crowded.py.
 - That the whole command finishes without a panic, on awkward numbers and on up to 100,000 pieces.
 
 Some steps also check as they run that their numbers make sense, such as that a point is on the

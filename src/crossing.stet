@@ -1,6 +1,8 @@
-// Decides which ends of pieces are joined at one crossing. It works in whole numbers, so that ties
+// Decides which ends of pieces are joined where they meet. It works in whole numbers, so that ties
 // are exact.
 part proofs/crossing
+
+import ./nearby { Index }
 
 pub const half_turn = 18_000  // Angles are in hundredths of a degree.
 pub const full_turn = 2 * half_turn
@@ -96,6 +98,7 @@ pub fn pair_ends(ends: [End]) -> List<Size?> {
     if result[a] is none and result[b] is none { not can_join(ends, a, b) }
   }
 
+  index = Index(ends.map(end => end.spot))
   var partners: List<Size?> = List.filled(ends.size, none)
   var chain = List<Size>()
   for first in 0..ends.size {
@@ -137,12 +140,13 @@ pub fn pair_ends(ends: [End]) -> List<Size?> {
 
       one = chain.pop() else first
       if partners[one] is not none { continue }
-      other = best_free_partner(ends, partners, one) else {
+      other = best_free_partner(ends, index, partners, one) else {
         if one == first { break }
         continue
       }
 
-      rival = best_free_partner(ends, partners, other) else panic("`one` is free and touches it")
+      rival =
+        best_free_partner(ends, index, partners, other) else panic("`one` is free and touches it")
       if awkwardness(ends[other], ends[rival]) < awkwardness(ends[other], ends[one]) {
         prove if is_growing {
           score(ends[other], ends[rival]) < score(ends[one], ends[lead])
@@ -169,8 +173,11 @@ pub fn pair_ends(ends: [End]) -> List<Size?> {
   partners
 }
 
-fn best_free_partner(ends: [End], partners: [Size?], end: Size) -> Size? {
+// Of two that are equally good, this returns the first.
+fn best_free_partner(ends: [End], index: Index, partners: [Size?], end: Size) -> Size? {
   require partners.size == ends.size, end < ends.size
+  proved require index.spots.size == ends.size
+    and every at, one in ends { index.spots[at] == one.spot }
   claim if result is some(best) { can_join(ends, end, best) and partners[best] is none }
   claim every other in 0..ends.size {
     if partners[other] is none and can_join(ends, end, other) {
@@ -179,12 +186,28 @@ fn best_free_partner(ends: [End], partners: [Size?], end: Size) -> Size? {
     }
   }
 
+  candidates = index.near(ends[end].spot, ends[end].reach)
+  prove every other in 0..ends.size {
+    if can_join(ends, end, other) { candidates.has(other) }
+  } by {
+    touching_is_near(ends[end], ends[other])
+  }
+
   var best: Size? = none
-  for candidate in 0..ends.size {
+  for at, candidate in candidates {
+    invariant if best is some(found) { can_join(ends, end, found) and partners[found] is none }
+    invariant every other in candidates[..at] {
+      if partners[other] is none and can_join(ends, end, other) {
+        best is some(found)
+          and awkwardness(ends[end], ends[found]) <= awkwardness(ends[end], ends[other])
+      }
+    }
+
     if candidate == end or partners[candidate] is not none { continue }
     if not touches(ends[end], ends[candidate]) { continue }
     if best is some(found)
-        and awkwardness(ends[end], ends[found]) <= awkwardness(ends[end], ends[candidate]) {
+        and (awkwardness(ends[end], ends[found]), found)
+          <= (awkwardness(ends[end], ends[candidate]), candidate) {
       continue
     }
 

@@ -3,7 +3,6 @@
 // Ends are numbered: piece n starts at end 2n, and finishes at end 2n + 1.
 part proofs/joins
 
-import graph
 import ./crossing { Coordinate, End, Spot, full_turn, max_coordinate }
 import ./design { Piece }
 import ./geometry { Point, Span }
@@ -60,31 +59,17 @@ pub spec fn is_straightest_first(ends: [End?], partners: [Size?]) -> Bool {
 pub fn join(ends: [End?]) -> List<Size?> {
   claim is_pairing(ends, result) and is_straightest_first(ends, result)
 
-  var partners: List<Size?> = List.filled(ends.size, none)
-  crossings = find_crossings(ends)
-  for done, members in crossings {
-    invariant every a in 0..ends.size {
-      if ends[a] is none or any earlier in crossings[..done] { earlier.has(a) } {
-        is_settled(ends, partners, a)
-      }
-    }
+  // The ends that aren't a dot's, and their numbers.
+  var here = List<End>(), members = List<Size>()
+  for number, maybe in ends {
+    invariant is_listed(ends[..number], members, here)
 
-    join_crossing(ends, members, edit partners)
+    here.push(maybe else continue)
+    members.push(number)
   }
 
-  proof all_settled(ends, partners)
-  partners
-}
-
-fn join_crossing(ends: [End?], members: [Size], edit partners: [Size?]) {
-  proved require partners.size == ends.size and is_crossing(ends, members)
-  claim partners.size == ends.size
-  claim every a in 0..ends.size {
-    if members.has(a) or is_settled(ends, old partners, a) { is_settled(ends, partners, a) }
-  }
-
-  here = members.map(member => ends[member] else panic("a dot isn't in a crossing"))
   pairs = crossing.pair_ends(here)
+  var partners: List<Size?> = List.filled(ends.size, none)
   for at, member in members {
     partners[member] = if pairs[at] is some(other) { members[other] } else { none }
   }
@@ -93,11 +78,8 @@ fn join_crossing(ends: [End?], members: [Size], edit partners: [Size?]) {
     member_is_settled(ends, members, here, pairs, partners, at)
   }
 
-  prove every a in 0..ends.size {
-    if not members.has(a) and is_settled(ends, old partners, a) { is_settled(ends, partners, a) }
-  } by {
-    stays_settled(ends, members, old partners, partners, a)
-  }
+  proof all_settled(ends, partners)
+  partners
 }
 
 // Returns the two ends of each piece, which can touch others that are no more than `gap` page units
@@ -166,154 +148,4 @@ fn curl_at_start(span: Span, outward: Point) -> i16 {
   if chord.length_squared() == 0 { return 0 }
   curvature = 2 * outward.cross(chord) / chord.length_squared()
   i16((curvature * 10_000).round().to_int_clamped(-30_000, 30_000))
-}
-
-// Groups the ends, so that any two that touch are in one group.
-fn find_crossings(ends: [End?]) -> List<List<Size>> {
-  claim every members in result { is_crossing(ends, members) }
-  claim every a in 0..ends.size {
-    ends[a] is none or any members in result { members.has(a) }
-  }
-
-  labels = link_ends(ends).labels(ends.size)
-  var by_label = Map<Size, List<Size>>()
-  for index, label in labels {
-    invariant every name, members in by_label {
-      is_rising(members) and every member in members {
-        member < index and labels[member] == name and ends[member] is not none
-      }
-    }
-
-    invariant every a in 0..index {
-      ends[a] is none or (by_label.get(labels[a]) is some(members) and members.has(a))
-    }
-
-    if ends[index] is not none { by_label.get_or_insert(label, []).push(index) }
-  }
-
-  by_label.values()
-}
-
-// The ends that have been seen, in square cells that are at least as wide as any end can reach.
-type Cells = Map<(Int, Int), List<Size>>
-
-fn link_ends(ends: [End?]) -> graph.UnionFind {
-  claim links_all(ends, result, ends.size)
-
-  width = cell_width(ends)
-  var groups = graph.UnionFind.new(), cells = Cells()
-
-  // An end can stand in for others that have its spot and reach, as at the center of a sunburst.
-  var first_on_spot = Map<(Spot, Coordinate), Size>()
-  for index, maybe in ends {
-    invariant links_all(ends, groups, index)
-    invariant every key, first in first_on_spot {
-      first < index
-        and ends[first] is some(end)
-        and (end.spot, end.reach) == key
-        and is_filed(cells, width, end.spot, first)
-    }
-
-    invariant every a in 0..index {
-      if ends[a] is some(end) { first_on_spot.has((end.spot, end.reach)) }
-    }
-
-    end = maybe else continue
-    if first_on_spot.get((end.spot, end.reach)) is some(first) {
-      link(edit groups, first, index)
-      continue
-    }
-
-    link_neighbors(ends, cells, width, index, edit groups)
-    first_on_spot[(end.spot, end.reach)] = index
-    cells.get_or_insert((end.spot.x / width, end.spot.y / width), []).push(index)
-  }
-
-  groups
-}
-
-fn cell_width(ends: [End?]) -> Int {
-  claim result > 0 and every maybe in ends {
-    if maybe is some(end) { end.reach <= result }
-  }
-
-  var width = 1
-  for maybe in ends {
-    if maybe is some(end) { width = max(width, end.reach) }
-  }
-
-  width
-}
-
-fn link_neighbors(
-  ends: [End?],
-  cells: Cells,
-  width: Int,
-  index: Size,
-  edit groups: graph.UnionFind,
-) {
-  require width > 0
-  claim keeps_links(old groups, groups)
-  claim every other in 0..ends.size {
-    if can_join(ends, index, other)
-        and ends[other] is some(near)
-        and near.reach <= width
-        and is_filed(cells, width, near.spot, other) {
-      is_linked(groups, index, other)
-    }
-  }
-
-  end = ends[index] else panic("a dot has no neighbors")
-  (column, row) = (end.spot.x / width, end.spot.y / width)
-  for near_column in column - 1..column + 2 {
-    for near_row in row - 1..row + 2 {
-      // Each cell that has been searched stays linked.
-      invariant every y in row - 1..near_row {
-        links_cell(ends, cells, near_column, y, index, groups)
-      }
-
-      invariant every x in column - 1..near_column, y in row - 1..row + 2 {
-        links_cell(ends, cells, x, y, index, groups)
-      }
-
-      neighbors = cells.get((near_column, near_row)) else continue
-      link_touching(ends, neighbors, index, end, edit groups)
-    }
-  }
-
-  prove every other in 0..ends.size {
-    if can_join(ends, index, other) and ends[other] is some(near) and near.reach <= width {
-      links_cell(ends, cells, near.spot.x / width, near.spot.y / width, index, groups)
-    }
-  } by {
-    if ends[other] is some(near) {
-      is_in_next_cell(end.spot.x, near.spot.x, near.reach, width)
-      is_in_next_cell(end.spot.y, near.spot.y, near.reach, width)
-    }
-  }
-}
-
-fn link_touching(
-  ends: [End?],
-  neighbors: [Size],
-  index: Size,
-  end: End,
-  edit groups: graph.UnionFind,
-) {
-  claim keeps_links(old groups, groups)
-  claim every other in neighbors {
-    if other < ends.size and ends[other] is some(near) and crossing.touches(end, near) {
-      is_linked(groups, index, other)
-    }
-  }
-
-  for other in neighbors {
-    if ends[other] is some(near) and crossing.touches(end, near) { link(edit groups, other, index) }
-  }
-}
-
-fn link(edit groups: graph.UnionFind, a: Size, b: Size) {
-  claim keeps_links(old groups, groups) and is_linked(groups, a, b)
-
-  _ = groups.union(a, b)
 }

@@ -50,7 +50,7 @@ test "the last digits of the arithmetic don't change an end's spot or heading" (
   expect ends[0] == ends[1]
 }
 
-test "splitting the page into crossings gives the same joins as one search of it all" (seed: u64) {
+test "each end keeps its number, and its partner, when the dots are passed over" (seed: u64) {
   var rng = random.new(seed)
   text = List
     .filled_by(25, _ => {
