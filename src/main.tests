@@ -600,3 +600,29 @@ test "a path or a polygon that just overshoots its start is one stroke" with sce
     expect_strokes([polygon], ["pieces 3 2 1", "piece 4"])
   })
 }
+
+test "a tiny piece stays in its line" with scenarios {
+  with_tool(() => {
+    line = ["line 0,0 50,0", "line 50,0 50.0001,0.0001", "line 50.0001,0.0001 100,0"]
+    expect_strokes(line, ["lines 1 2 3"])
+
+    across = ["line -50,0 0,0", "line 0,0 0.0001,0", "line 0.0001,0 50,0"]
+    expect_strokes(across + ["line 0,-20 0,0", "line 0,0 0,30"], ["lines 1 2 3", "lines 4 5"])
+
+    hook = "line 100.0001,0.00012 100.0001,0.0001\nline 0,0 100,0\nline 100.0001,0.0001 100,0\n"
+    expect run_command("--frames 3 --gap 0 --plan", input: hook)
+      == CommandResult { stdout: listing_of(["lines 2 3 1"]) }
+
+    loop_svg = `<svg xmlns="http://www.w3.org/2000/svg"><path d="M0 -5L100 0h2e-5v3e-5V60H0Z"/><path d="M10 30H90"/></svg>`
+    expect run_command("--frames 34 --lift 1s --plan", input: loop_svg) == CommandResult {
+      stdout: timed_listing([1, 1, 30, 1, 1], ["pieces 6 5 4 3 2 1", "piece 7"]),
+    }
+  })
+}
+
+test "a dot is a stroke of its own, and so is a tiny piece that touches nothing" with scenarios {
+  with_tool(() => {
+    pieces = ["line 0,0 50,0", "line 50,0 100,0", "line 50,0 50,0", "line 90,5 90.0001,5"]
+    expect_strokes(pieces, ["lines 1 2", "line 4", "line 3"])
+  })
+}

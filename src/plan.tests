@@ -1,3 +1,4 @@
+import math { pi }
 import random
 import ./shapes { Corner, Grid, Shape, write }
 
@@ -58,6 +59,17 @@ test "a long stroke gets more frames than a short one, and a long lift than a sh
   expect plan.slot_of(0).frames > 3 * plan.slot_of(1).frames
   expect plan.lift_before(2).frames > 2 * plan.lift_before(1).frames
   expect plan.last_lift().end() == 300
+}
+
+test "a spiral that dwindles to nothing is one stroke" {
+  points = List.filled_by(2001, at => {
+    t = pi * F64(at) / 125
+    radius = 100 * (-t / 5).exp()
+    "{(radius * t.cos()).to_fixed(6)},{(radius * t.sin()).to_fixed(6)}"
+  })
+
+  lines = List.filled_by(2000, at => "line {points[at]} {points[at + 1]}")
+  expect lines_drawn(lines.join("\n")) == [List.filled_by(2000, at => at + 1)]
 }
 
 test "a fine zigzag is drawn at no more than half a long straight line's speed" {
