@@ -39,6 +39,56 @@ test "a traced line holds together, if its pieces are over 0.003 long" (extra: u
   expect join_text(text) == [none, 2, 1, 4, 3, none]
 }
 
+// From a billionth of the design's size up to `longest`, with each power of ten as likely.
+fn any_length(edit rng: random.Rng, longest: F64) -> F64 {
+  1.01e-6 * (longest / 1.01e-6).pow(rng.float())
+}
+
+fn toward(degrees: F64) -> Point {
+  geometry.point(degrees.to_radians().cos(), degrees.to_radians().sin())
+}
+
+fn line_between(a: Point, b: Point) -> Text { "line {a.x},{a.y} {b.x},{b.y}\n" }
+
+test "a line holds together, whatever the lengths of its pieces" (seed: u64) {
+  var rng = random.new(seed), pen = geometry.point(500, 500), text = ""
+  onward = 360 * rng.float()
+  for _ in 0..20 {
+    next = pen + toward(onward + 90 * rng.float()) * any_length(edit rng, 20)
+    text.add(line_between(pen, next))
+    pen = next
+  }
+
+  partners = join_text(text, each(0.0, default_gap))
+  for piece in 1..20 { expect partners[2 * piece] == 2 * piece - 1 }
+}
+
+test "tiny pieces are joined just as they would be if they were large" (seed: u64) {
+  var rng = random.new(seed)
+  corners = List.filled_by(16, _ => geometry.point(F64(rng.below(7)), F64(rng.below(7))))
+  [large, tiny] = [10.0, each(1e-3, 1e-4, 1e-5)].map(scale => {
+    placed = corners.map(corner => corner * scale + geometry.point(700, 300))
+    join_text(placed.chunks(2).map(pair => line_between(pair[0], pair[1])).join(""), gap: 100)
+  }) else panic("there are two")
+
+  expect tiny == large
+}
+
+test "a tiny piece reaches half its length, and otherwise leaves a line's end alone" (seed: u64) {
+  var rng = random.new(seed)
+  end = geometry.point(500 + rng.float(), 500 + rng.float())
+  (length, away) = (any_length(edit rng, 0.0099), toward(360 * rng.float()))
+  share = each(0.0, 0.5, 0.55, 3.0)
+  start = end + away * (length * share)
+
+  // Without the tiny piece, the two long ones are joined across their gap.
+  text = line_between(geometry.point(100, 500), end)
+    + line_between(start, start + away * length)
+    + "line 503,500 900,500"
+  expect join_text(text)
+    == if share <= 0.5 { [none, 2, 1, none, none, none] } else { [none, 4, none, none, 1, none] }
+}
+
 test "the last digits of the arithmetic don't change an end's spot or heading" (steps: u16) {
   // Both are halfway between two steps.
   (position, degrees) = (100 + (F64(steps) + 0.5) / 1000, (F64(steps) + 0.5) / 100)
