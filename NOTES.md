@@ -24,6 +24,7 @@ None.
 14. With `--lift`, the pause is the same between any two strokes, in the plan and in the animation.
 15. `--lift` changes only when things are drawn, and never what's drawn or in what order.
 16. In the picture, the pen is on the end of its ink, and slows where the corners are.
+17. A tiny piece stays in its line, down to the limit that README.md gives.
 
 ## Other rules
 - No piece is cut where something meets its middle. It carries straight on.
@@ -41,8 +42,10 @@ None.
 - An end reaches across the gap, but no farther than half the length of the shortest piece that ends
   at the same point. So fine detail isn't joined up by accident.
 - Ends that are exactly their reach apart are joined. To allow for rounding, so may ends that are
-  farther apart by up to four millionths of the design's longer side. A piece that's shorter than
-  that may be drawn as a speck of its own.
+  farther apart by up to four millionths of the design's longer side.
+- A piece is tiny if it's under a hundred-thousandth of the design's longer side. Its reach is never
+  over half its length by more than a ten-billionth of that side. A longer piece's end that
+  touches a tiny one counts as being at the same point, and so reaches no farther than it does.
 - The pen inks straight across the gap between two joined ends, except where it closes a loop.
 - Ends that touch are joined however sharp the corner is, and a piece's two ends may join each other.
 - Straightness goes by the directions at the very ends, to a hundredth of a degree. In a tie, the

@@ -38,6 +38,9 @@ a short one across three o'clock, write `350 370` or `-10 10`.
 Ends within the gap are joined, even if their lines run side by side. So fine hatching needs a
 smaller `--gap` than the space between its lines, or the pen inks across their ends.
 
+A tiny piece is joined as any other is, so it stays in its line. The limit is a billionth of the
+design's longer side. A piece that's shorter than that is drawn as a dot, in a stroke of its own.
+
 ## Designs from a drawing program
 A design is read as SVG if its first character, after any byte order mark and white space, is `<`.
 Here's a pot with a band and two beads. examples/jug.svg is a fuller one.
@@ -205,6 +208,8 @@ and area, and how long a stroke or a lift would naturally take.
 - The pen slows at corners and on fine zigzags, and a stroke's time suits its length and its bends.
 - Which of the ready strokes comes next, and where it starts. The order is compared with a slow
   model of the rules.
+- A tiny piece stays in its line, and reaches half its length. Generated heaps of tiny pieces are joined
+  exactly as they are when they're large.
 - Shuffling or reversing the pieces doesn't change the animation.
 - The SVG itself. For generated designs, src/svg.tests reads it back, and checks that its paths draw
   each piece once and join the straightest pairs. It also plays it, and checks that no ink

@@ -6,15 +6,16 @@ import ./nearby { Index }
 
 pub const half_turn = 18_000  // Angles are in hundredths of a degree.
 pub const full_turn = 2 * half_turn
-pub const max_coordinate = 2_000_000  // Lengths are in thousandths of a page unit.
+pub const max_coordinate = 200_000_000_000  // Lengths are in hundred-millionths of a page unit.
 
 pub type Coordinate = Int where 0 <= it <= max_coordinate
 pub type Heading = Int where 0 <= it < full_turn
 
 pub data Spot { x: Coordinate, y: Coordinate }
 
-pub fn squared_distance(a: Spot, b: Spot) -> Int {
-  (a.x - b.x) * (a.x - b.x) + (a.y - b.y) * (a.y - b.y)
+pub fn squared_distance(a: Spot, b: Spot) -> i128 {
+  (across, down) = (i128(a.x - b.x), i128(a.y - b.y))
+  across * across + down * down
 }
 
 pub data End {
@@ -32,7 +33,7 @@ pub fn touches(a: End, b: End) -> Bool {
   claim result == (across * across + down * down <= reach * reach)
 
   squared = squared_distance(a.spot, b.spot)
-  squared <= a.reach * a.reach and squared <= b.reach * b.reach
+  squared <= i128(a.reach) * a.reach and squared <= i128(b.reach) * b.reach
 }
 
 // How far the pen turns if it arrives along one piece and leaves along the other.
@@ -47,7 +48,7 @@ pub fn turn(a: End, b: End) -> Int {
 
 // The lowest is joined first. Of two pairs that are equally straight, as where circles touch, the
 // better one keeps its curve, or else has the smaller gap.
-fn awkwardness(a: End, b: End) -> (Int, Int, Int) {
+fn awkwardness(a: End, b: End) -> (Int, Int, i128) {
   (turn(a, b), (Int(a.curl) + Int(b.curl)).abs(), squared_distance(a.spot, b.spot))
 }
 

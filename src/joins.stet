@@ -6,14 +6,26 @@ part proofs/joins
 import ./crossing { Coordinate, End, Spot, full_turn, max_coordinate }
 import ./design { Piece }
 import ./geometry { Point, Span }
+import ./nearby { Index }
 
 // In page units. It's the usual width of the ink, so ends that seem to touch do.
 pub const default_gap = 4.0
 
-const steps_per_page_unit = 1000.0
+// In page units. A piece that's under a billionth of the design's size is a dot, and one that's
+// under a hundred-thousandth is tiny.
+const least_length = 1e-6
+const tiny_length = 0.01
 
-// Rounding to spots can change the distance between two ends by √2 steps, and rounding a reach can
-// change that by half a step.
+// Most ends are put on a coarse grid, so that those that are meant to meet do, even if their
+// numbers were rounded. That would swallow a tiny piece, so the ends on and around one stay on the
+// fine grid.
+table Grid | steps_per_page_unit: F64 | step: Int {
+  coarse   | 1e3                      | 100_000
+  fine     | 1e8                      | 1
+}
+
+// On either grid, rounding to spots can change the distance between two ends by √2 steps, and
+// rounding a reach can change that by half a step.
 const rounding_steps = 2
 
 // Whether these are two different ends, each within the other's reach.
@@ -87,17 +99,31 @@ pub fn join(ends: [End?]) -> List<Size?> {
 pub fn find_ends(pieces: [Piece], gap: F64) -> List<End?> {
   claim result.size == 2 * pieces.size
 
-  var ends = List<End?>()
+  var ends = List<End?>(), tiny_ends = List<End>(), coarse_spots = List<(Size, Spot)>()
   for piece in pieces {
     length = geometry.polyline_length(geometry.flatten(piece.spans))
-    if length * steps_per_page_unit < 1 {
+    if length < least_length {
       ends.grow_by(2, none)
       continue
     }
 
     reach = reach_of(length, gap)
-    ends.push(end_of(piece.spans[0], reach))
-    ends.push(end_of(piece.spans[piece.spans.size - 1].reversed(), reach))
+    for span in [piece.spans[0], piece.spans[piece.spans.size - 1].reversed()] {
+      end = end_of(span, reach)
+      if length < tiny_length {
+        tiny_ends.push(end)
+      } else {
+        coarse_spots.push((ends.size, Grid.coarse.spot(span.start)))
+      }
+
+      ends.push(end)
+    }
+  }
+
+  index = Index(tiny_ends.map(end => end.spot))
+  for (number, spot) in coarse_spots {
+    end = ends[number] else panic("a dot has no spot")
+    ends[number] = beside_tiny(end, tiny_ends, index) else End { ..end, spot }
   }
 
   // Ends on one spot share the shortest reach there. Otherwise a traced line could jump over one
@@ -115,26 +141,49 @@ pub fn find_ends(pieces: [Piece], gap: F64) -> List<End?> {
   })
 }
 
+// Returns none if no tiny piece ends close by. An end that touches one counts as being at the same
+// point, and so reaches no farther than it does.
+fn beside_tiny(end: End, tiny_ends: [End], index: Index) -> End? {
+  close = Grid.fine.length(tiny_length)
+  neighbors = index.near(end.spot, close)
+    .map(number => tiny_ends[number])
+    .filter(tiny => crossing.squared_distance(end.spot, tiny.spot) <= close * close)
+  if neighbors.is_empty() { return none }
+
+  var reach = end.reach
+  for tiny in neighbors {
+    if crossing.touches(end, tiny) { reach = min(reach, tiny.reach) }
+  }
+
+  End { ..end, reach }
+}
+
 // An end reaches across the gap, or half its piece's length if that's less, however it's rounded.
 fn reach_of(length: F64, gap: F64) -> Coordinate {
-  wanted = min(gap, length / 2) * steps_per_page_unit + F64(rounding_steps)
-  short_of_other_end = length * steps_per_page_unit - F64(rounding_steps)
+  reach = Grid.coarse.reach(min(gap, length / 2))
+  if length < tiny_length { min(reach, Grid.fine.reach(length / 2)) } else { reach }
+}
+
+fn Grid.reach(self, length: F64) -> Coordinate {
+  steps = (length * @steps_per_page_unit + F64(rounding_steps)).round()
 
   // A reach that's longer than the page acts the same as one that just covers it.
-  min(wanted, short_of_other_end).round().to_int_clamped(rounding_steps, max_coordinate)
+  steps.to_int_clamped(rounding_steps, max_coordinate / @step) * @step
 }
 
-fn to_coordinate(position: F64) -> Coordinate {
-  steps = geometry.nearest_step(position * steps_per_page_unit)
-  steps.to_int(0, max_coordinate) else panic("it's on the page")
+fn Grid.length(self, length: F64) -> Coordinate {
+  steps = geometry.nearest_step(length * @steps_per_page_unit)
+  (steps.to_int(0, max_coordinate / @step) else panic("it's on the page")) * @step
 }
+
+fn Grid.spot(self, at: Point) -> Spot { Spot { x: @length(at.x), y: @length(at.y) } }
 
 fn end_of(span: Span, reach: Coordinate) -> End {
   outward = span.direction_at_start()
   degrees = outward.y.atan2(outward.x).to_degrees().floor_mod(360.0)
   angle = geometry.nearest_step(degrees / 360 * F64(full_turn))
   End {
-    spot: Spot { x: to_coordinate(span.start.x), y: to_coordinate(span.start.y) },
+    spot: Grid.fine.spot(span.start),
     reach,
     heading: (angle.to_int() else panic("an angle is finite")).floor_mod(full_turn),
     curl: curl_at_start(span, outward),
@@ -145,7 +194,7 @@ fn end_of(span: Span, reach: Coordinate) -> End {
 // along, times 10,000. It only settles ties, so all very tight curls may count as equal.
 fn curl_at_start(span: Span, outward: Point) -> i16 {
   chord = span.at(0.25) - span.start
-  if chord.length_squared() == 0 { return 0 }
+  if span.is_line() or chord.length_squared() == 0 { return 0 }
   curvature = 2 * outward.cross(chord) / chord.length_squared()
   i16((curvature * 10_000).round().to_int_clamped(-30_000, 30_000))
 }

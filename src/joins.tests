@@ -94,7 +94,8 @@ test "the last digits of the arithmetic don't change an end's spot or heading" (
   (position, degrees) = (100 + (F64(steps) + 0.5) / 1000, (F64(steps) + 0.5) / 100)
   ends = [-1e-11, 1e-11].map(noise => {
     (start, radians) = (geometry.point(position + noise, 100), (degrees + noise).to_radians())
-    end_of(Span.line(start, start + geometry.point(radians.cos(), radians.sin()) * 50), 9)
+    end = end_of(Span.line(start, start + geometry.point(radians.cos(), radians.sin()) * 50), 9)
+    (end, Grid.coarse.spot(start))
   })
 
   expect ends[0] == ends[1]

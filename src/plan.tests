@@ -69,7 +69,7 @@ test "a spiral that dwindles to nothing is one stroke" {
   })
 
   lines = List.filled_by(2000, at => "line {points[at]} {points[at + 1]}")
-  expect lines_drawn(lines.join("\n")) == [List.filled_by(2000, at => at + 1)]
+  expect lines_drawn(lines.join("\n")) == [List.filled_by(2000, at => 2000 - at)]
 }
 
 test "a fine zigzag is drawn at no more than half a long straight line's speed" {

@@ -8,7 +8,7 @@ spec fn score(a: End, b: End) -> Int {
   claim result >= 0
 
   (bend, curl, gap) = awkwardness(a, b)
-  (bend * (1 << 17) + curl) * (1 << 43) + gap
+  (bend * (1 << 17) + curl) * (1 << 77) + gap
 }
 
 // If `other` has a better pair than `one`, which has none better than `other`, the chain improves.
@@ -18,7 +18,7 @@ proof fn improves(lead: End, one: End, other: End, rival: End) {
   claim score(other, rival) < score(one, lead)
 
   prove awkwardness(other, one) == awkwardness(one, other)
-  prove 0 <= squared_distance(one.spot, lead.spot) < 1 << 43
+  prove 0 <= squared_distance(one.spot, lead.spot) < 1 << 77
 }
 
 proof fn touching_is_near(a: End, b: End) {
