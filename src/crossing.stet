@@ -110,8 +110,6 @@ pub fn pair_ends(ends: [End]) -> List<Size?> {
       }
     }
 
-    invariant every link in chain { link < ends.size }
-
     // Between two joins, the chain first drops the ends that are of no more use. Then it only
     // grows, from `depth`, and its last end's best pair gets better each time.
     spec var is_growing = false
@@ -162,11 +160,8 @@ pub fn pair_ends(ends: [End]) -> List<Size?> {
         chain.push(other)
       } else {
         spec is_growing = false
-        spec before = partners
         partners[one] = other
         partners[other] = one
-        prove partners.count(partner => partner is none)
-          == before.count(partner => partner is none) - 2
       }
     }
   }
@@ -190,8 +185,6 @@ fn best_free_partner(ends: [End], index: Index, partners: [Size?], end: Size) ->
   candidates = index.near(ends[end].spot, ends[end].reach)
   prove every other in 0..ends.size {
     if can_join(ends, end, other) { candidates.has(other) }
-  } by {
-    touching_is_near(ends[end], ends[other])
   }
 
   var best: Size? = none

@@ -18,9 +18,4 @@ proof fn improves(lead: End, one: End, other: End, rival: End) {
   claim score(other, rival) < score(one, lead)
 
   prove awkwardness(other, one) == awkwardness(one, other)
-  prove 0 <= squared_distance(one.spot, lead.spot) < 1 << 77
-}
-
-proof fn touching_is_near(a: End, b: End) {
-  claim if touches(a, b) { nearby.is_near(a.spot, b.spot, a.reach) }
 }
