@@ -1,4 +1,3 @@
-import arrays
 import random
 import ./design
 import ./geometry { Bounds, Span }
@@ -139,8 +138,13 @@ fn paths_for(text: Str, frames: u32) -> List<List<Span>> {
         end += 1
       }
 
-      [start, start_handle, end_handle, finish] = arrays.map(span.controls(), as_written)
-      spans.push(Span { start, start_handle, end_handle, end: finish })
+      spans.push(Span {
+        start: as_written(span.start),
+        start_handle: as_written(span.start_handle),
+        end_handle: as_written(span.end_handle),
+        end: as_written(span.end),
+      })
+
       next = end
     }
 
