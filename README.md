@@ -208,8 +208,8 @@ and area, and how long a stroke or a lift would naturally take.
 - The pen slows at corners and on fine zigzags, and a stroke's time suits its length and its bends.
 - Which of the ready strokes comes next, and where it starts. The order is compared with a slow
   model of the rules.
-- A tiny piece stays in its line, and reaches half its length. Generated heaps of tiny pieces are joined
-  exactly as they are when they're large.
+- A tiny piece stays in its line, and reaches half its length. Generated heaps of tiny pieces are
+  joined exactly as they are when they're large.
 - Shuffling or reversing the pieces doesn't change the animation.
 - The SVG itself. For generated designs, src/svg.tests reads it back, and checks that its paths draw
   each piece once and join the straightest pairs. It also plays it, and checks that no ink

@@ -74,13 +74,15 @@ fn resample(polyline: [Point], step: F64, steps: Int) -> List<Point> {
 
 // Returns how many steps along the polyline each corner is, to the nearest step.
 fn corners(polyline: [Point], step: F64) -> List<Size> {
+  cosine = corner_degrees.to_radians().cos()
   var found = List<Size>(), behind = Walk {}, ahead = Walk {}, passed = 0.0
   for at in 1..polyline.size - 1 {
     here = polyline[at]
     passed += distance(polyline[at - 1], here)
     arriving = here - behind.go_to(polyline, max(passed - step, 0.0))
     leaving = ahead.go_to(polyline, passed + step) - here
-    if angle_between(arriving, leaving) >= corner_degrees.to_radians() {
+    if arriving.dot(leaving)
+        < cosine * (arriving.length_squared() * leaving.length_squared()).sqrt() {
       found.push((passed / step).round().to_int() else panic("it's on the page"))
     }
   }
