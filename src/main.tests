@@ -626,3 +626,79 @@ test "a dot is a stroke of its own, and so is a tiny piece that touches nothing"
     expect_strokes(pieces, ["lines 1 2", "line 4", "line 3"])
   })
 }
+
+test "by default, ends touch if they're up to 0.4% of the design's size apart" with scenarios {
+  with_tool(() => {
+    dashes = ["line 0,0 600,0", "line 604,0 700,0", "line 704.1,0 1000,0"]
+    expect_strokes(dashes, ["lines 1 2", "line 3"])
+  })
+}
+
+test "where a line grazes a circle at both their ends, each keeps its own course" with scenarios {
+  with_tool(() => {
+    pieces = ["circle 0,0 10", "line -20,-10 0,-10", "line 0,-10 20,-10"]
+    expect_strokes(pieces, ["lines 2 3", "line 1"])
+  })
+}
+
+test "a piece under a billionth of the design's size is a dot, and its line carries on"
+    with scenarios {
+  with_tool(() => {
+    line = ["line 0,0 50,0", "line 50,0 50.00000005,0", "line 50.00000005,0 100,0"]
+    expect_strokes(line, ["lines 1 3", "line 2"])
+  })
+}
+
+test "the plan counts a design's lines, however they end" with scenarios {
+  with_tool(() => {
+    plate = "\u{feff}# A plate\r\rarc 0,0 10 0 120 # rim\r\narc 0,0 10 250 120\rarc 0,0 10 250 360"
+    expect_strokes([plate], ["lines 4 3 5"])
+  })
+}
+
+test "entities are filled in, and a symbol's copy and a flattened path take no numbers"
+    with scenarios {
+  with_tool(() => {
+    input = """
+      <!DOCTYPE svg [<!ENTITY ns "http://www.w3.org/2000/svg"><!ENTITY rim "M0 0H40">]>
+      <svg xmlns="&ns;">
+      <symbol id="stamp"><circle r="90"/></symbol>
+      <path d="&rim;"/>
+      <use href="#stamp"/>
+      <path d="M0 0V30" transform="scale(1 0)"/>
+      <path d="M40 0V20"/>
+      </svg>
+      """
+
+    expect run_command("--frames 3 --plan", input) == CommandResult {
+      stdout: listing_of(["pieces 1 2"]),
+      stderr: "selfdraw: warning: line 5: <use> is left out, as it copies a <symbol>\n",
+    }
+  })
+}
+
+test "pauses that don't fit are all cut alike" with scenarios {
+  with_tool(() => {
+    input = "line 0,0 30,0\nline 0,4 25,4\nline 0,40 22,40\n"
+    expect run_command("--frames 21 --lift 1s --plan", input) == CommandResult {
+      stdout: timed_listing([1, 1, 8, 1, 8, 1, 1], ["line 1", "line 2", "line 3"]),
+      stderr: "selfdraw: note: --lift is cut to 8 frames, as it needs 65 frames in all\n",
+    }
+  })
+}
+
+test "if there's only one frame, it's the exit's" with scenarios {
+  with_tool(() => {
+    expect run_command("--frames 1 --plan", input: two_lines) == CommandResult {
+      stdout: timed_listing([0, 0, 0, 0, 1], ["line 1", "line 2"]),
+      stderr: "selfdraw: note: with under 5 frames, some strokes or lifts are instant\n",
+    }
+  })
+}
+
+test "a save in a folder that's missing fails, and names the file" with scenarios {
+  with_tool(() => {
+    expect run_command("--time 2s -o missing/pot.svg", input: "line 0,0 30,0\n")
+      == refusal(3, "\"missing/pot.svg\": no such file or folder")
+  })
+}
