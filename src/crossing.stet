@@ -3,20 +3,11 @@
 part proofs/crossing
 
 import ./nearby { Index }
+import ./spots { Coordinate, Spot, squared_distance }
 
 pub const half_turn = 18_000  // Angles are in hundredths of a degree.
 pub const full_turn = 2 * half_turn
-pub const max_coordinate = 200_000_000_000  // Lengths are in hundred-millionths of a page unit.
-
-pub type Coordinate = Int where 0 <= it <= max_coordinate
 pub type Heading = Int where 0 <= it < full_turn
-
-pub data Spot { x: Coordinate, y: Coordinate }
-
-pub fn squared_distance(a: Spot, b: Spot) -> i128 {
-  (across, down) = (i128(a.x - b.x), i128(a.y - b.y))
-  across * across + down * down
-}
 
 pub data End {
   spot: Spot,

@@ -3,10 +3,11 @@
 // Ends are numbered: piece n starts at end 2n, and finishes at end 2n + 1.
 part proofs/joins
 
-import ./crossing { Coordinate, End, Spot, full_turn, max_coordinate }
+import ./crossing { End, full_turn }
 import ./design { Piece }
 import ./geometry { Point, Span }
 import ./nearby { Index }
+import ./spots { Coordinate, Spot, max_coordinate, squared_distance }
 
 // In page units. It's the usual width of the ink, so ends that seem to touch do.
 pub const default_gap = 4.0
@@ -147,7 +148,7 @@ fn beside_tiny(end: End, tiny_ends: [End], index: Index) -> End? {
   close = Grid.fine.length(tiny_length)
   neighbors = index.near(end.spot, close)
     .map(number => tiny_ends[number])
-    .filter(tiny => crossing.squared_distance(end.spot, tiny.spot) <= close * close)
+    .filter(tiny => squared_distance(end.spot, tiny.spot) <= close * close)
   if neighbors.is_empty() { return none }
 
   var reach = end.reach

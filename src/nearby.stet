@@ -3,7 +3,7 @@
 // Neighboring spots are put in bunches, each with a box around it. Neighboring boxes are bunched in
 // the same way, and so on, up to a few boxes that cover everything. A search only opens the boxes
 // that it reaches, so it's as quick in the finest detail as across the page.
-import ./crossing { Coordinate, Spot, max_coordinate }
+import ./spots { Coordinate, Spot, max_coordinate }
 
 const bunch_size = 8
 
