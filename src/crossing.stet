@@ -11,18 +11,22 @@ pub type Heading = Int where 0 <= it < full_turn
 
 pub data End {
   spot: Spot,
-  reach: Coordinate,  // how far away another end can be, and still touch this one
-  heading: Heading,   // the direction in which the piece leaves this end
-  curl: i16 = 0,      // how tightly it curves there, clockwise
+  reach: Coordinate,     // how far away another end can be, and still touch this one
+  heading: Heading,      // the direction in which the piece leaves this end
+  curl: i16 = 0,         // how tightly it curves there, clockwise
+  is_dot: Bool = false,  // a dot has no direction to continue in
 }
 
 pub fn touches(a: End, b: End) -> Bool {
-  // Ends touch if they're within the shorter of their two reaches, in any direction.
+  // Ends touch if they're within the shorter of their two reaches, in any direction. A dot's
+  // ends touch nothing.
   spec reach = min(a.reach, b.reach)
   spec across = (a.spot.x - b.spot.x).abs()
   spec down = (a.spot.y - b.spot.y).abs()
-  claim result == (across * across + down * down <= reach * reach)
+  spec is_within_reach = across * across + down * down <= reach * reach
+  claim result == (is_within_reach and not a.is_dot and not b.is_dot)
 
+  if a.is_dot or b.is_dot { return false }
   squared = squared_distance(a.spot, b.spot)
   squared <= i128(a.reach) * a.reach and squared <= i128(b.reach) * b.reach
 }
@@ -84,6 +88,11 @@ pub fn pair_ends(ends: [End]) -> List<Size?> {
   claim terminates
   claim is_pairing(ends, result)
   claim is_straightest_first(ends, result)
+
+  // A dot joins nothing.
+  claim every at, end in ends {
+    if end.is_dot { result[at] is none }
+  }
 
   // The pen never has to lift between two loose ends that touch.
   claim every a in 0..ends.size, b in 0..ends.size {
@@ -173,6 +182,7 @@ fn best_free_partner(ends: [End], index: Index, partners: [Size?], end: Size) ->
     }
   }
 
+  if ends[end].is_dot { return none }  // This saves a search through all the other dots.
   candidates = index.near(ends[end].spot, ends[end].reach)
   prove every other in 0..ends.size {
     if can_join(ends, end, other) { candidates.has(other) }

@@ -1,8 +1,6 @@
-// Finds where the pieces on a page touch, and joins their ends.
+// Measures the ends of the pieces on a page.
 //
 // Ends are numbered: piece n starts at end 2n, and finishes at end 2n + 1.
-part proofs/joins
-
 import ./crossing { End, full_turn }
 import ./design { Piece }
 import ./geometry { Point, Span }
@@ -29,82 +27,24 @@ table Grid | steps_per_page_unit: F64 | step: Int {
 // rounding a reach can change that by half a step.
 const rounding_steps = 2
 
-// Whether these are two different ends, each within the other's reach.
-pub spec fn can_join(ends: [End?], a: Int, b: Int) -> Bool {
-  0 <= a < ends.size
-    and 0 <= b < ends.size
-    and a != b
-    and ends[a] is some(one)
-    and ends[b] is some(other)
-    and crossing.touches(one, other)
-}
-
-// Whether `a` was given a partner at least as straight as `b` would have been.
-spec fn did_as_well(ends: [End?], partners: [Size?], a: Int, b: Int) -> Bool {
-  0 <= a < ends.size
-    and a < partners.size
-    and 0 <= b < ends.size
-    and partners[a] is some(partner)
-    and partner < ends.size
-    and ends[a] is some(end)
-    and ends[partner] is some(chosen)
-    and ends[b] is some(passed_over)
-    and crossing.turn(end, chosen) <= crossing.turn(end, passed_over)
-}
-
-// Whether joins go both ways, and only between ends that touch.
-pub spec fn is_pairing(ends: [End?], partners: [Size?]) -> Bool {
-  partners.size == ends.size and every a in 0..ends.size {
-    if partners[a] is some(b) { can_join(ends, a, b) and partners[b] == a }
-  }
-}
-
-// Whether a pair that touches is only passed over for one that's at least as straight.
-pub spec fn is_straightest_first(ends: [End?], partners: [Size?]) -> Bool {
-  every a in 0..ends.size, b in 0..ends.size {
-    if can_join(ends, a, b) {
-      did_as_well(ends, partners, a, b) or did_as_well(ends, partners, b, a)
-    }
-  }
-}
-
-// Returns the partner of each end, or none if it's loose.
-pub fn join(ends: [End?]) -> List<Size?> {
-  claim is_pairing(ends, result) and is_straightest_first(ends, result)
-
-  // The ends that aren't a dot's, and their numbers.
-  var here = List<End>(), members = List<Size>()
-  for number, maybe in ends {
-    invariant is_listed(ends[..number], members, here)
-
-    here.push(maybe else continue)
-    members.push(number)
-  }
-
-  pairs = crossing.pair_ends(here)
-  var partners: List<Size?> = List.filled(ends.size, none)
-  for at, member in members {
-    partners[member] = if pairs[at] is some(other) { members[other] } else { none }
-  }
-
-  prove every at in 0..members.size { is_settled(ends, partners, members[at]) } by {
-    member_is_settled(ends, members, here, pairs, partners, at)
-  }
-
-  proof all_settled(ends, partners)
-  partners
+// A dot's ends join nothing. They're kept off the page, so that no search has to pass over them.
+const dot_end = End {
+  spot: Spot { x: max_coordinate, y: max_coordinate },
+  reach: 0,
+  heading: 0,
+  is_dot: true,
 }
 
 // Returns the two ends of each piece, which can touch others that are no more than `gap` page units
-// away. A dot has no direction to continue in, so its ends are none.
-pub fn find_ends(pieces: [Piece], gap: F64) -> List<End?> {
+// away.
+pub fn find_ends(pieces: [Piece], gap: F64) -> List<End> {
   claim result.size == 2 * pieces.size
 
-  var ends = List<End?>(), tiny_ends = List<End>(), coarse_spots = List<(Size, Spot)>()
+  var ends = List<End>(), tiny_ends = List<End>(), coarse_spots = List<(Size, Spot)>()
   for piece in pieces {
     length = geometry.polyline_length(geometry.flatten(piece.spans))
     if length < least_length {
-      ends.grow_by(2, none)
+      ends.grow_by(2, dot_end)
       continue
     }
 
@@ -123,23 +63,19 @@ pub fn find_ends(pieces: [Piece], gap: F64) -> List<End?> {
 
   index = Index(tiny_ends.map(end => end.spot))
   for (number, spot) in coarse_spots {
-    end = ends[number] else panic("a dot has no spot")
+    end = ends[number]
     ends[number] = beside_tiny(end, tiny_ends, index) else End { ..end, spot }
   }
 
   // Ends on one spot share the shortest reach there. Otherwise a traced line could jump over one
   // of its own tiny pieces, and leave that for a stroke of its own.
   var shortest = Map<Spot, Coordinate>()
-  for maybe in ends {
-    end = maybe else continue
+  for end in ends {
     edit reach = shortest.get_or_insert(end.spot, end.reach)
     reach = min(reach, end.reach)
   }
 
-  ends.map(maybe => {
-    end = try maybe
-    End { ..end, reach: shortest.get(end.spot) else panic("every spot was listed") }
-  })
+  ends.map(end => End { ..end, reach: shortest.get(end.spot) else panic("every spot was listed") })
 }
 
 // Returns none if no tiny piece ends close by. An end that touches one counts as being at the same

@@ -2,7 +2,7 @@ import random
 
 // Leaves the pieces in the order given, with their own coordinates as page units.
 fn join_text(text: Str, gap: F64 = default_gap) -> List<Size?> {
-  join(find_ends(design.parse(text), gap))
+  crossing.pair_ends(find_ends(design.parse(text), gap))
 }
 
 test "ends are joined across a gap, but not across a wider one" {
@@ -111,11 +111,12 @@ test "each end keeps its number, and its partner, when the dots are passed over"
 
   pieces = design.parse(text)
   ends = find_ends(pieces, default_gap)
-  numbered = List.filled_by(ends.size, end => end).filter_map(number => (number, try ends[number]))
+  numbered =
+    List.filled_by(ends.size, number => (number, ends[number])).filter(((_, end)) => not end.is_dot)
   var expected: List<Size?> = List.filled(2 * pieces.size, none)
   for at, partner in crossing.pair_ends(numbered.map(((_, end)) => end)) {
     if partner is some(other) { expected[numbered[at].0] = numbered[other].0 }
   }
 
-  expect join(ends) == expected
+  expect crossing.pair_ends(ends) == expected
 }

@@ -1,6 +1,7 @@
 // Puts the steps together: which strokes there are, in what order, and in which frames.
 part proofs/plan
 
+import ./crossing
 import ./design { Piece }
 import ./geometry { Bounds, Point, Span }
 import ./joins
@@ -36,8 +37,8 @@ pub fn make(take page: Page, gap: F64, frames: u32, lift: Size? = none) -> Plan 
 
   // Pieces that touch are joined, the straightest pair first, and the pen never lifts at a join.
   spec ends = joins.find_ends((old page).pieces, gap)
-  spec joined = joins.join(ends)
-  claim joins.is_pairing(ends, joined) and joins.is_straightest_first(ends, joined)
+  spec joined = crossing.pair_ends(ends)
+  claim crossing.is_pairing(ends, joined) and crossing.is_straightest_first(ends, joined)
   claim every stroke in result.strokes { stroke.is_whole(joined) }
 
   // No detail is drawn before its outline.
@@ -94,7 +95,7 @@ pub fn make(take page: Page, gap: F64, frames: u32, lift: Size? = none) -> Plan 
       or every slot in result.slots { slot.frames >= 1 }
   }
 
-  partners = joins.join(joins.find_ends(page.pieces, gap))
+  partners = crossing.pair_ends(joins.find_ends(page.pieces, gap))
   ordered = strokes_in_order(page.pieces, partners)
   paces = ordered.map(stroke => pace.along(geometry.flatten(stroke.spans(page.pieces))))
   times = move_times(page.pieces, ordered, paces)

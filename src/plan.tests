@@ -261,7 +261,7 @@ test "of two equal areas, the nearer is first, even if they're halfway between t
 
 test "a stroke's box and area are measured as they are on the grid" (tour: Tour) {
   plan = plan_for(tour.shapes().map(shape => write(shape, false)).join("\n"))
-  partners = joins.join(joins.find_ends(plan.page.pieces, joins.default_gap))
+  partners = crossing.pair_ends(joins.find_ends(plan.page.pieces, joins.default_gap))
   on_page = [i32(10_000), 43_333, 76_667, 110_000]
   for stroke in plan.strokes {
     points = geometry.flatten(stroke.spans(plan.page.pieces))
