@@ -4,7 +4,7 @@ import colors { Color }
 import io
 import system
 import ./design
-import ./joins
+import ./ends
 import ./listing
 import ./page
 import ./plan
@@ -131,7 +131,7 @@ fn run(options: Options) {
   source = read_unless_output(input, output) catch io.Error(e) { fail Failure.bad_request("{e}") }
   (pieces, noun) = parse_design(source)
   fitted = page.fit(pieces)
-  gap = options.gap.map(length => fitted.length_of(length)) else joins.default_gap
+  gap = options.gap.map(length => fitted.length_of(length)) else ends.default_gap
   drawing = plan.make(fitted, gap, frames, lift)
   style = svg.Style {
     ink: options.ink,

@@ -1,13 +1,13 @@
 // Puts the steps together: which strokes there are, in what order, and in which frames.
 part proofs/plan
 
-import ./crossing
 import ./design { Piece }
+import ./ends { find_ends }
 import ./geometry { Bounds, Point, Span }
-import ./joins
 import ./order { Figure, Footprint, Rect, Visit }
 import ./pace { Pace, Time }
 import ./page { Page }
+import ./pairing
 import ./strokes { Stroke }
 import ./timeline { Slot }
 
@@ -36,9 +36,9 @@ pub fn make(take page: Page, gap: F64, frames: u32, lift: Size? = none) -> Plan 
   claim every piece in 0..page.pieces.size { strokes.times_drawn(result.strokes, piece) == 1 }
 
   // Pieces that touch are joined, the straightest pair first, and the pen never lifts at a join.
-  spec ends = joins.find_ends((old page).pieces, gap)
-  spec joined = crossing.pair_ends(ends)
-  claim crossing.is_pairing(ends, joined) and crossing.is_straightest_first(ends, joined)
+  spec measured = find_ends((old page).pieces, gap)
+  spec joined = pairing.pair_ends(measured)
+  claim pairing.is_pairing(measured, joined) and pairing.is_straightest_first(measured, joined)
   claim every stroke in result.strokes { stroke.is_whole(joined) }
 
   // No detail is drawn before its outline.
@@ -95,7 +95,7 @@ pub fn make(take page: Page, gap: F64, frames: u32, lift: Size? = none) -> Plan 
       or every slot in result.slots { slot.frames >= 1 }
   }
 
-  partners = crossing.pair_ends(joins.find_ends(page.pieces, gap))
+  partners = pairing.pair_ends(find_ends(page.pieces, gap))
   ordered = strokes_in_order(page.pieces, partners)
   paces = ordered.map(stroke => pace.along(geometry.flatten(stroke.spans(page.pieces))))
   times = move_times(page.pieces, ordered, paces)

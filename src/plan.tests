@@ -3,7 +3,7 @@ import random
 import ./shapes { Corner, Grid, Shape, write }
 
 fn plan_for(text: Str, frames: u32 = 100) -> Plan {
-  make(page.fit(design.parse(text)), joins.default_gap, frames)
+  make(page.fit(design.parse(text)), ends.default_gap, frames)
 }
 
 // The line numbers of each stroke's pieces.
@@ -261,7 +261,7 @@ test "of two equal areas, the nearer is first, even if they're halfway between t
 
 test "a stroke's box and area are measured as they are on the grid" (tour: Tour) {
   plan = plan_for(tour.shapes().map(shape => write(shape, false)).join("\n"))
-  partners = crossing.pair_ends(joins.find_ends(plan.page.pieces, joins.default_gap))
+  partners = pairing.pair_ends(find_ends(plan.page.pieces, ends.default_gap))
   on_page = [i32(10_000), 43_333, 76_667, 110_000]
   for stroke in plan.strokes {
     points = geometry.flatten(stroke.spans(plan.page.pieces))

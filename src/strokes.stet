@@ -1,4 +1,4 @@
-// Follows the joins between pieces to make strokes. Ends are numbered as in joins.stet.
+// Follows the joins between pieces to make strokes. Ends are numbered as in ends.stet.
 part proofs/strokes
 
 import ./design { Piece }

@@ -1,13 +1,13 @@
 import random
 import ./design
+import ./ends
 import ./geometry { Bounds, Span }
-import ./joins
 import ./page
 import ./player { Film, attribute, microseconds }
 import ./shapes { Shape }
 
 fn plan_for(text: Str, frames: u32, pause: Size? = none) -> Plan {
-  plan.make(page.fit(design.parse(text)), joins.default_gap, frames, pause)
+  plan.make(page.fit(design.parse(text)), ends.default_gap, frames, pause)
 }
 
 fn style_at(fps: FrameRate) -> Style {

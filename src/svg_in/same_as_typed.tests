@@ -3,7 +3,7 @@
 import colors
 import random { Rng }
 import ../design { Piece }
-import ../joins
+import ../ends
 import ../page
 import ../plan
 import ../shapes { Corner }
@@ -131,7 +131,7 @@ test "each line and curve is read once, in order, just where its transforms put 
 
 fn animation(pieces: [Piece]) -> Text {
   style = svg.Style { ink: colors.rgb(0, 0, 0), paper: colors.rgb(9, 9, 9), width: 4, fps: 30 }
-  svg.render(plan.make(page.fit(pieces), joins.default_gap, 90), style)
+  svg.render(plan.make(page.fit(pieces), ends.default_gap, 90), style)
 }
 
 test "an SVG gives the typed design's animation, however it's ordered, turned or grouped" (

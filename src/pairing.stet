@@ -1,6 +1,6 @@
-// Decides which ends of pieces are joined where they meet. It works in whole numbers, so that ties
-// are exact.
-part proofs/crossing
+// Decides which of the ends on a page are joined to each other. It works in whole numbers, so that
+// ties are exact.
+part proofs/pairing
 
 import ./nearby { Index }
 import ./spots { Coordinate, Spot, squared_distance }

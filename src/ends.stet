@@ -1,10 +1,10 @@
 // Measures the ends of the pieces on a page.
 //
 // Ends are numbered: piece n starts at end 2n, and finishes at end 2n + 1.
-import ./crossing { End, full_turn }
 import ./design { Piece }
 import ./geometry { Point, Span }
 import ./nearby { Index }
+import ./pairing { End, full_turn }
 import ./spots { Coordinate, Spot, max_coordinate, squared_distance }
 
 // In page units. It's the usual width of the ink, so ends that seem to touch do.
@@ -89,7 +89,7 @@ fn beside_tiny(end: End, tiny_ends: [End], index: Index) -> End? {
 
   var reach = end.reach
   for tiny in neighbors {
-    if crossing.touches(end, tiny) { reach = min(reach, tiny.reach) }
+    if pairing.touches(end, tiny) { reach = min(reach, tiny.reach) }
   }
 
   End { ..end, reach }

@@ -2,7 +2,7 @@ import random
 
 // Leaves the pieces in the order given, with their own coordinates as page units.
 fn join_text(text: Str, gap: F64 = default_gap) -> List<Size?> {
-  crossing.pair_ends(find_ends(design.parse(text), gap))
+  pairing.pair_ends(find_ends(design.parse(text), gap))
 }
 
 test "ends are joined across a gap, but not across a wider one" {
@@ -114,9 +114,9 @@ test "each end keeps its number, and its partner, when the dots are passed over"
   numbered =
     List.filled_by(ends.size, number => (number, ends[number])).filter(((_, end)) => not end.is_dot)
   var expected: List<Size?> = List.filled(2 * pieces.size, none)
-  for at, partner in crossing.pair_ends(numbered.map(((_, end)) => end)) {
+  for at, partner in pairing.pair_ends(numbered.map(((_, end)) => end)) {
     if partner is some(other) { expected[numbered[at].0] = numbered[other].0 }
   }
 
-  expect crossing.pair_ends(ends) == expected
+  expect pairing.pair_ends(ends) == expected
 }

@@ -1,5 +1,5 @@
-// The lemmas behind the claims in crossing.stet.
-part of crossing
+// The lemmas behind the claims in pairing.stet.
+part of pairing
 
 // The same order, as one number.
 spec fn score(a: End, b: End) -> Int {
