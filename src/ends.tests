@@ -94,8 +94,8 @@ test "the last digits of the arithmetic don't change an end's spot or heading" (
   (position, degrees) = (100 + (F64(steps) + 0.5) / 1000, (F64(steps) + 0.5) / 100)
   ends = [-1e-11, 1e-11].map(noise => {
     (start, radians) = (geometry.point(position + noise, 100), (degrees + noise).to_radians())
-    end = end_of(Span.line(start, start + geometry.point(radians.cos(), radians.sin()) * 50), 9)
-    (end, Grid.coarse.spot(start))
+    span = Span.line(start, start + geometry.point(radians.cos(), radians.sin()) * 50)
+    (find_ends([Piece { number: 1, spans: [span] }], default_gap)[0], Grid.fine.spot(start))
   })
 
   expect ends[0] == ends[1]
