@@ -129,28 +129,27 @@ test "a file that differs from the design by a byte is replaced" with scenarios 
     write_file("old.txt", plain_pot.replace("0,8 0,0", "0,8 0,1"))
     expect run_command("-t 2s -o old.txt", input: plain_pot) == CommandResult {}
     expect read_file("old.txt") == run_command("-t 2s", input: plain_pot).stdout
+  })
+}
 
-    // What was saved is an SVG, so it's read as one.
-    reread = run_command("old.txt --frames 3 --plan")
+// Whatever is in an SVG is drawn, so this depends on all that selfdraw writes. If the pen's picture
+// changes, so will the numbers from 9 on.
+test "selfdraw's own output is read as any SVG is, with its paper and its pen" with scenarios {
+  with_tool(() => {
+    write_file("pot.svg", run_command("-t 2s", input: plain_pot).stdout)
+    strokes = [
+      "pieces 4 3 2 1",                    // the paper
+      "pieces 5 6 7 8",                    // the pot
+      "pieces 10 9 17 16 15 14 13 12 11",  // the pen's shadow and its wood, which meet at the tip
+      "pieces 23 30 29 28 27 26 25 24",    // its barrel
+      "pieces 31 36 35 34 33 32",          // the barrel's highlight
+      "pieces 44 43 42 41 40 39 38 37",    // its collar
+      "pieces 18 22 21 20 19",             // its nib
+    ]
+
+    reread = run_command("pot.svg --frames 3 --plan")
     expect reread.exit_code == 0
-      and reread.stdout.lines() == [
-        " start frames  move",
-        "     0      0  lift",
-        "     0      2  stroke 1: pieces 4 3 2 1",
-        "     2      0  lift",
-        "     2      0  stroke 2: pieces 5 6 7 8",
-        "     2      0  lift",
-        "     2      0  stroke 3: pieces 10 9 17 16 15 14 13 12 11",
-        "     2      0  lift",
-        "     2      0  stroke 4: pieces 23 30 29 28 27 26 25 24",
-        "     2      0  lift",
-        "     2      0  stroke 5: pieces 31 36 35 34 33 32",
-        "     2      0  lift",
-        "     2      0  stroke 6: pieces 44 43 42 41 40 39 38 37",
-        "     2      0  lift",
-        "     2      0  stroke 7: pieces 18 22 21 20 19",
-        "     2      1  lift",
-      ]
+      and reread.stdout == timed_listing([0, 2] + List.filled(12, 0) + [1], strokes)
   })
 }
 
@@ -239,20 +238,32 @@ test "the plan lists each stroke's pieces by their lines, and each move's frames
   })
 }
 
-// The whole listing, when there's just one frame for each stroke and each lift.
-fn listing_of(strokes: [Str]) -> Text {
-  var listing = " start frames  move\n     0      1  lift\n"
-  for at, lines in strokes {
-    listing.add("     {2 * at + 1}      1  stroke {at + 1}: {lines}\n")
-    listing.add("     {2 * at + 2}      1  lift\n")
+// The whole listing, from each move's frames.
+fn timed_listing(lengths: [Int], strokes: [Str]) -> Text {
+  var listing = " start frames  move\n"
+  for at, length in lengths {
+    move = if at % 2 == 0 { "lift" } else { "stroke {at / 2 + 1}: {strokes[at / 2]}" }
+    listing.add("{"{lengths[..at].sum()}".pad_start(6)}{"{length}".pad_start(7)}  {move}\n")
   }
 
   listing
 }
 
+// The whole listing, when there's just one frame for each stroke and each lift.
+fn listing_of(strokes: [Str]) -> Text {
+  timed_listing(List.filled(2 * strokes.size + 1, 1), strokes)
+}
+
 fn expect_strokes(pieces: [Str], strokes: [Str]) {
   expect run_command("--frames {2 * strokes.size + 1} --plan", input: pieces.join("\n") + "\n")
     == CommandResult { stdout: listing_of(strokes) }
+}
+
+test "the plan's columns stay in line past frame 9" with scenarios {
+  with_tool(() => {
+    rungs = List.filled_by(6, at => "line 0,{10 * at} {30 - at},{10 * at}")
+    expect_strokes([rungs.join("\n")], ["line 1", "line 2", "line 3", "line 4", "line 5", "line 6"])
+  })
 }
 
 test "a squat pot comes before the band across its widest point" with scenarios {
@@ -501,17 +512,6 @@ test "a switch draws one child, and a display in a style wins over the attribute
 }
 
 const two_lines = "line 0,0 30,0\nline 0,20 25,20\n"
-
-// The whole listing, from each move's frames.
-fn timed_listing(lengths: [Int], strokes: [Str]) -> Text {
-  var listing = " start frames  move\n"
-  for at, length in lengths {
-    move = if at % 2 == 0 { "lift" } else { "stroke {at / 2 + 1}: {strokes[at / 2]}" }
-    listing.add("{"{lengths[..at].sum()}".pad_start(6)}{"{length}".pad_start(7)}  {move}\n")
-  }
-
-  listing
-}
 
 test "--lift sets each pause between strokes, however far the pen travels" with scenarios {
   with_tool(() => {
