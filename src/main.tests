@@ -1,27 +1,40 @@
-// These tests run the real main on a simulated machine.
-import file_details
-import server/scenarios { CommandResult, read_file, read_file_bytes, run_command, write_file }
+// These tests run the real main on a simulated machine, and so do those in end_to_end/, which has a
+// file for each topic. Here are the helpers that they share, and the tests of the options, the exit
+// codes and the listing.
+import server/scenarios { CommandResult, read_file, run_command, write_file }
 import ./player
-import ./shapes { Shape }
 
-const cross = "line 0,0 0,-5\nline 0,0 9,0\nline 0,5 0,0\nline -9,0 0,0\n"
+pub const cross = "line 0,0 0,-5\nline 0,0 9,0\nline 0,5 0,0\nline -9,0 0,0\n"
+pub const plain_pot = "line 0,0 12,0\nline 12,0 12,8\nline 12,8 0,8\nline 0,8 0,0\n"
 
-fn with_tool(scene: fn()) {
+// The machine starts with one design on its disk, in the file "cross".
+pub fn with_tool(scene: fn()) {
   scenarios.run(main, autostart: false, files: [("cross", cross)], scene)
 }
 
-fn refusal(exit_code: u8, message: Str) -> CommandResult {
+pub fn refusal(exit_code: u8, message: Str) -> CommandResult {
   CommandResult { exit_code, stderr: "selfdraw: {message}\n" }
 }
 
-test "the SVG is the same whether it's printed or saved, and timed or counted" with scenarios {
-  with_tool(() => {
-    printed = run_command("--time 2s", input: cross)
-    expect printed.exit_code == 0 and printed.stderr == "" and printed.stdout.starts_with("<svg")
-    expect run_command("cross --frames 60 -o cross.svg") == CommandResult {}
-    expect read_file("cross.svg") == printed.stdout
-    expect run_command("cross -t 1.99s") == printed
-  })
+// The whole listing, from each move's frames.
+pub fn timed_listing(lengths: [Int], strokes: [Str]) -> Text {
+  var listing = " start frames  move\n"
+  for at, length in lengths {
+    move = if at % 2 == 0 { "lift" } else { "stroke {at / 2 + 1}: {strokes[at / 2]}" }
+    listing.add("{"{lengths[..at].sum()}".pad_start(6)}{"{length}".pad_start(7)}  {move}\n")
+  }
+
+  listing
+}
+
+// The whole listing, when there's just one frame for each stroke and each lift.
+pub fn listing_of(strokes: [Str]) -> Text {
+  timed_listing(List.filled(2 * strokes.size + 1, 1), strokes)
+}
+
+pub fn expect_strokes(pieces: [Str], strokes: [Str]) {
+  expect run_command("--frames {2 * strokes.size + 1} --plan", input: pieces.join("\n") + "\n")
+    == CommandResult { stdout: listing_of(strokes) }
 }
 
 test "the SVG runs for the time that was asked for, to the nearest frame" with scenarios {
@@ -102,36 +115,6 @@ test "a bad request exits with 2, and a failed save with 3" with scenarios {
   })
 }
 
-const plain_pot = "line 0,0 12,0\nline 12,0 12,8\nline 12,8 0,8\nline 0,8 0,0\n"
-
-test "a design that's piped in isn't saved over" with scenarios {
-  with_tool(() => {
-    write_file("pot.txt", plain_pot)
-    expect run_command("-t 2s -o pot.txt", input: plain_pot)
-      == refusal(2, "--out would overwrite the design")
-    expect read_file("pot.txt") == plain_pot
-    expect_strokes(plain_pot.lines(), ["lines 4 3 2 1"])
-  })
-}
-
-test "an exact copy of the design is kept, even by --plan" with scenarios {
-  with_tool(() => {
-    write_file("pot.txt", plain_pot)
-    write_file("copy.txt", plain_pot)
-    expect run_command("pot.txt --frames 3 --plan -o copy.txt")
-      == refusal(2, "--out would overwrite the design")
-    expect read_file("copy.txt") == plain_pot
-  })
-}
-
-test "a file that differs from the design by a byte is replaced" with scenarios {
-  with_tool(() => {
-    write_file("old.txt", plain_pot.replace("0,8 0,0", "0,8 0,1"))
-    expect run_command("-t 2s -o old.txt", input: plain_pot) == CommandResult {}
-    expect read_file("old.txt") == run_command("-t 2s", input: plain_pot).stdout
-  })
-}
-
 // Whatever is in an SVG is drawn, so this depends on all that selfdraw writes. If the pen's picture
 // changes, so will the numbers from 9 on.
 test "selfdraw's own output is read as any SVG is, with its paper and its pen" with scenarios {
@@ -153,78 +136,6 @@ test "selfdraw's own output is read as any SVG is, with its paper and its pen" w
   })
 }
 
-// What --out holds before a run, compared with the design. A position wraps round.
-type Likeness = same | changed(at: u8) | without(at: u8) | with_extra(u8) | cut_short(at: u8)
-
-fn Likeness.of(self, design: [u8]) -> List<u8> {
-  var bytes = copy design
-  match self {
-    :same => {}
-    :changed(at) => bytes[at % design.size] ^= 1
-    :without(at) => _ = bytes.remove(at % design.size)
-    :with_extra(byte) => bytes.push(byte)
-    :cut_short(at) => bytes.truncate(at % design.size)
-  }
-
-  bytes
-}
-
-test "a file is kept if it holds exactly the design, however that's read, and is otherwise saved" (
-  shape: Shape,
-  remark: Text,
-  has_byte_order_mark: Bool,
-  is_plan: Bool,
-  likeness: Likeness,
-) with scenarios {
-  set_time_limit(120s)
-  mark = if has_byte_order_mark { "\u{feff}" } else { "" }
-  text = "{mark}{shapes.write(shape, false)}\r\n#{remark.replace("\n", "\n#").replace("\r", "\r#")}"
-  options = if is_plan { "-t 2s --plan" } else { "-t 2s" }
-  with_tool(() => {
-    write_file("design", text)
-    printed = run_command("design {options}").stdout
-    for (operand, input) in [("design", ""), ("", text), ("-", text)] {
-      write_file("out", likeness.of(text))
-      done = run_command("{operand} {options} -o out", input)
-      if likeness is :same {
-        expect done == refusal(2, "--out would overwrite the design")
-        expect read_file("out") == text
-      } else {
-        expect done == CommandResult {} and read_file("out") == printed
-      }
-    }
-  })
-}
-
-test "a mistake is still reported if --out holds the same text, and nothing is saved"
-    with scenarios {
-  with_tool(() => {
-    for (bytes, message) in [
-      (concat([plain_pot, "line 1,1\n"]), "line 5: a line takes two points: line X,Y X,Y"),
-      (List<u8>(), "the design has no pieces"),
-      (List.filled(1, u8(0xe9)), "the design isn't UTF-8 text"),
-    ] {
-      write_file("pot.txt", bytes)
-      expect run_command("-t 2s -o pot.txt", input: bytes) == refusal(1, message)
-      expect run_command("pot.txt -t 2s -o pot.txt")
-        == refusal(2, "--out would overwrite the design")
-      expect read_file_bytes("pot.txt") == bytes
-    }
-  })
-}
-
-test "an output that can't be read is still saved" with scenarios {
-  with_tool(() => {
-    write_file("out", plain_pot)
-    scenarios.main_host().edit_disk(disk => {
-      with Fs, Disk, FileInfo, FileControl = edit disk { file_details.chmod("out", 0o200) }
-    })
-
-    expect run_command("-t 2s -o out", input: plain_pot) == CommandResult {}
-    expect read_file("out") == run_command("-t 2s", input: plain_pot).stdout
-  })
-}
-
 test "the plan lists each stroke's pieces by their lines, and each move's frames" with scenarios {
   with_tool(() => {
     expect run_command("cross --frames 60 --plan").stdout.lines() == [
@@ -236,27 +147,6 @@ test "the plan lists each stroke's pieces by their lines, and each move's frames
       "    51      9  lift",
     ]
   })
-}
-
-// The whole listing, from each move's frames.
-fn timed_listing(lengths: [Int], strokes: [Str]) -> Text {
-  var listing = " start frames  move\n"
-  for at, length in lengths {
-    move = if at % 2 == 0 { "lift" } else { "stroke {at / 2 + 1}: {strokes[at / 2]}" }
-    listing.add("{"{lengths[..at].sum()}".pad_start(6)}{"{length}".pad_start(7)}  {move}\n")
-  }
-
-  listing
-}
-
-// The whole listing, when there's just one frame for each stroke and each lift.
-fn listing_of(strokes: [Str]) -> Text {
-  timed_listing(List.filled(2 * strokes.size + 1, 1), strokes)
-}
-
-fn expect_strokes(pieces: [Str], strokes: [Str]) {
-  expect run_command("--frames {2 * strokes.size + 1} --plan", input: pieces.join("\n") + "\n")
-    == CommandResult { stdout: listing_of(strokes) }
 }
 
 test "the plan's columns stay in line past frame 9" with scenarios {
@@ -693,12 +583,5 @@ test "if there's only one frame, it's the exit's" with scenarios {
       stdout: timed_listing([0, 0, 0, 0, 1], ["line 1", "line 2"]),
       stderr: "selfdraw: note: with under 5 frames, some strokes or lifts are instant\n",
     }
-  })
-}
-
-test "a save in a folder that's missing fails, and names the file" with scenarios {
-  with_tool(() => {
-    expect run_command("--time 2s -o missing/pot.svg", input: "line 0,0 30,0\n")
-      == refusal(3, "\"missing/pot.svg\": no such file or folder")
   })
 }
