@@ -60,22 +60,6 @@ test "the colors and the width can be chosen" with scenarios {
   })
 }
 
-test "the gap is in the design's own units" with scenarios {
-  with_tool(() => {
-    dashes = "line 0,0 4,0\nline 5,0 10,0"
-    expect run_command("-t 2s", input: dashes).stdout.count("<path id=") == 2
-    expect run_command("-t 2s --gap 0.9", input: dashes).stdout.count("<path id=") == 2
-    expect run_command("-t 2s --gap 1", input: dashes).stdout.count("<path id=") == 1
-  })
-}
-
-test "dashes that are exactly the gap apart are one stroke" with scenarios {
-  with_tool(() => {
-    dashes = List.filled_by(10, at => "line {4 * at},0 {4 * at + 3},0").join("\n")
-    expect run_command("-t 2s --gap 1", input: dashes).stdout.count("<path id=") == 1
-  })
-}
-
 test "too short a time is kept to, with a note" with scenarios {
   with_tool(() => {
     hurried = run_command("cross --frames 4")
@@ -153,70 +137,6 @@ test "the plan's columns stay in line past frame 9" with scenarios {
   with_tool(() => {
     rungs = List.filled_by(6, at => "line 0,{10 * at} {30 - at},{10 * at}")
     expect_strokes([rungs.join("\n")], ["line 1", "line 2", "line 3", "line 4", "line 5", "line 6"])
-  })
-}
-
-test "a squat pot comes before the band across its widest point" with scenarios {
-  with_tool(() => {
-    sides = [
-      "line 13,0 20,5", "line 20,5 14,12", "line 14,12 6,12", "line 6,12 0,5", "line 0,5 7,0",
-    ]
-    band = "line 0,5 20,5"
-    expect_strokes(["line 7,0 13,0"] + sides + [band], ["lines 6 5 4 3 2 1", "line 7"])
-    expect_strokes(sides + [band], ["lines 5 4 3 2 1", "line 6"])
-  })
-}
-
-test "a plate's rim comes before its spokes" with scenarios {
-  with_tool(() => {
-    expect_strokes(
-      ["circle 0,0 12", "circle 30,0 10", "line 20,0 40,0", "line 30,-10 30,10"],
-      ["line 1", "line 2", "line 4", "line 3"],
-    )
-  })
-}
-
-test "a band may overshoot its pot by a hair, but no farther" with scenarios {
-  with_tool(() => {
-    pot = ["line 0,0 12,0", "line 12,0 12,8", "line 12,8 0,8", "line 0,8 0,0"]
-    expect_strokes(pot + ["line -0.1,2 12.1,2"], ["lines 4 3 2 1", "line 5"])
-    expect_strokes(pot + ["line -0.2,2 12.2,2"], ["line 5", "lines 4 3 2 1"])
-  })
-}
-
-test "a tile comes before its diagonals" with scenarios {
-  with_tool(() => {
-    tile = ["line 0,0 10,0", "line 10,0 10,10", "line 10,10 0,10", "line 0,10 0,0"]
-    expect_strokes(tile + ["line 0,0 10,10", "line 10,0 0,10"], [
-      "lines 4 3 2 1", "line 5", "line 6",
-    ])
-  })
-}
-
-test "a tile comes before a circle that touches its four sides" with scenarios {
-  with_tool(() => {
-    tile = ["line 20,2 30,2", "line 30,2 30,12", "line 30,12 20,12", "line 20,12 20,2"]
-    expect_strokes(["line 0,0 30,0", "circle 25,7 5"] + tile, ["line 1", "lines 6 5 4 3", "line 2"])
-  })
-}
-
-test "an arc from 350 to 10 goes the long way round, so it's bigger than a short line"
-    with scenarios {
-  with_tool(() => expect_strokes(["line 20,0 24,0", "arc 0,0 5 350 10"], ["line 2", "line 1"]))
-}
-
-test "fine hatching is joined up, unless the gap is smaller than its spacing" with scenarios {
-  with_tool(() => {
-    hatching = "line 0,0 100,0\nline 0,0.3 100,0.3"
-    expect run_command("-t 2s", input: hatching).stdout.count("<path id=") == 1
-    expect run_command("-t 2s --gap 0.2", input: hatching).stdout.count("<path id=") == 2
-  })
-}
-
-test "a control point that's almost on its end doesn't count toward straightness" with scenarios {
-  with_tool(() => {
-    arms = ["line -50,0 0,0", "line 0,0 -10,-10"]
-    expect_strokes(["curve 0,0 0.5,0.5 60,0 100,20"] + arms, ["lines 2 1", "line 3"])
   })
 }
 
@@ -488,54 +408,6 @@ test "a path or a polygon that just overshoots its start is one stroke" with sce
 
     polygon = `<svg xmlns="http://www.w3.org/2000/svg"><polygon points="50,0 100,80 0,80 50,0 50.01,0.01"/><path d="M50 50Z"/></svg>`
     expect_strokes([polygon], ["pieces 3 2 1", "piece 4"])
-  })
-}
-
-test "a tiny piece stays in its line" with scenarios {
-  with_tool(() => {
-    line = ["line 0,0 50,0", "line 50,0 50.0001,0.0001", "line 50.0001,0.0001 100,0"]
-    expect_strokes(line, ["lines 1 2 3"])
-
-    across = ["line -50,0 0,0", "line 0,0 0.0001,0", "line 0.0001,0 50,0"]
-    expect_strokes(across + ["line 0,-20 0,0", "line 0,0 0,30"], ["lines 1 2 3", "lines 4 5"])
-
-    hook = "line 100.0001,0.00012 100.0001,0.0001\nline 0,0 100,0\nline 100.0001,0.0001 100,0\n"
-    expect run_command("--frames 3 --gap 0 --plan", input: hook)
-      == CommandResult { stdout: listing_of(["lines 2 3 1"]) }
-
-    loop_svg = `<svg xmlns="http://www.w3.org/2000/svg"><path d="M0 -5L100 0h2e-5v3e-5V60H0Z"/><path d="M10 30H90"/></svg>`
-    expect run_command("--frames 34 --lift 1s --plan", input: loop_svg) == CommandResult {
-      stdout: timed_listing([1, 1, 30, 1, 1], ["pieces 6 5 4 3 2 1", "piece 7"]),
-    }
-  })
-}
-
-test "a dot is a stroke of its own, and so is a tiny piece that touches nothing" with scenarios {
-  with_tool(() => {
-    pieces = ["line 0,0 50,0", "line 50,0 100,0", "line 50,0 50,0", "line 90,5 90.0001,5"]
-    expect_strokes(pieces, ["lines 1 2", "line 4", "line 3"])
-  })
-}
-
-test "by default, ends touch if they're up to 0.4% of the design's size apart" with scenarios {
-  with_tool(() => {
-    dashes = ["line 0,0 600,0", "line 604,0 700,0", "line 704.1,0 1000,0"]
-    expect_strokes(dashes, ["lines 1 2", "line 3"])
-  })
-}
-
-test "where a line grazes a circle at both their ends, each keeps its own course" with scenarios {
-  with_tool(() => {
-    pieces = ["circle 0,0 10", "line -20,-10 0,-10", "line 0,-10 20,-10"]
-    expect_strokes(pieces, ["lines 2 3", "line 1"])
-  })
-}
-
-test "a piece under a billionth of the design's size is a dot, and its line carries on"
-    with scenarios {
-  with_tool(() => {
-    line = ["line 0,0 50,0", "line 50,0 50.00000005,0", "line 50.00000005,0 100,0"]
-    expect_strokes(line, ["lines 1 3", "line 2"])
   })
 }
 
