@@ -1,5 +1,10 @@
 import ./shapes { Shape }
 
+// The spans of each piece of a typed design. A semicolon can stand for a line's end.
+pub fn typed(text: Str) -> List<List<Span>> {
+  parse(text.replace(";", "\n")).map(piece => piece.spans)
+}
+
 fn only_piece(text: Str) -> Piece {
   [piece] = parse(text) else panic("expected one piece")
   piece

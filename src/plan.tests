@@ -2,8 +2,8 @@ import math { pi }
 import random
 import ./shapes { Corner, Grid, Shape, write }
 
-fn plan_for(text: Str, frames: u32 = 100) -> Plan {
-  make(page.fit(design.parse(text)), ends.default_gap, frames)
+pub fn plan_for(text: Str, frames: u32 = 100, pause: Size? = none) -> Plan {
+  make(page.fit(design.parse(text)), ends.default_gap, frames, pause)
 }
 
 // The line numbers of each stroke's pieces.

@@ -1,4 +1,5 @@
 // Designs for generated tests, and what each should look like on the page.
+import random { Rng }
 import ./geometry { Bounds, Point, Span, point }
 
 // Points on a small grid, so that many pieces touch, tie, repeat or are dots.
@@ -69,3 +70,11 @@ pub fn on_page(spans: [Span]) -> List<Span> {
     one => span(one.controls()[..].map(control => (control - low) * scale + point(100, 100)))
   )
 }
+
+// Numbers that are tiny, huge, whole quarter turns, or nearly the same as each other.
+const awkward: List<Text> = [
+  "0", "1", "-1", "90", "360", "5e-324", "1e-323", "1e-160", "1e-7", "1.0000000000000002", "1e16",
+  "10000000000000002", "1e160", "1e300", "-1e300",
+]
+
+pub fn awkward_number(edit rng: Rng) -> Text { awkward[rng.below(awkward.size)] }

@@ -1,14 +1,9 @@
 import random
 import ./design
-import ./ends
 import ./geometry { Bounds, Span }
-import ./page
+import ./plan { plan_for }
 import ./player { Film, attribute, microseconds }
 import ./shapes { Shape }
-
-fn plan_for(text: Str, frames: u32, pause: Size? = none) -> Plan {
-  plan.make(page.fit(design.parse(text)), ends.default_gap, frames, pause)
-}
 
 fn style_at(fps: FrameRate) -> Style {
   Style { ink: colors.rgb(1, 2, 3), paper: colors.rgb(255, 255, 255), width: 4, fps }
@@ -78,15 +73,9 @@ test "the pen comes down, is raised between strokes, and goes up at the end" {
     == ["0,-25.86;0,-25.86;0,0", "0,0;0,-20;0,0", "0,0;0,-25.86;0,-25.86"]
 }
 
-// Numbers that are tiny, huge, or nearly the same as each other.
-const awkward: List<Text> = [
-  "0", "1", "-1", "360", "5e-324", "1e-323", "1e-160", "1e-7", "1.0000000000000002", "1e16",
-  "10000000000000002", "1e160", "1e300", "-1e300",
-]
-
 test "any design that's accepted makes a picture, however awkward its numbers" (seed: u64) {
   var rng = random.new(seed)
-  few = List.filled_by(3, _ => awkward[rng.below(awkward.size)])
+  few = List.filled_by(3, _ => shapes.awkward_number(edit rng))
   kinds = [("line", 4), ("curve", 6), ("curve", 8), ("circle", 3), ("arc", 5)]
   lines = List.filled_by(1 + rng.below(3), _ => {
     (kind, count) = kinds[rng.below(kinds.size)]

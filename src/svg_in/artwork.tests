@@ -1,10 +1,9 @@
+import ../design { typed }
 import ../geometry { Bounds, distance, point }
 
 fn spans_in(body: Str) -> List<List<Span>> {
   read("<svg>{body}</svg>").pieces.map(piece => piece.spans)
 }
-
-fn typed(text: Str) -> List<List<Span>> { design.parse(text).map(piece => piece.spans) }
 
 test "lines are numbered in the file's order, through any groups and links" {
   body = `<line x2="1"/><g><a><line y1="2px"/></a><line x1="3" y2="4"/></g><line/>`

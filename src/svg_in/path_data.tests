@@ -1,12 +1,7 @@
-import ../design
+import ../design { typed }
 import ../geometry { Span }
 
 fn drawn(text: Str) -> List<List<Span>> { read(text).map(segment => segment.spans()) }
-
-// The pieces are separated by semicolons.
-fn typed(text: Str) -> List<List<Span>> {
-  design.parse(text.replace(";", "\n")).map(piece => piece.spans)
-}
 
 test "each segment is the piece that would be typed" {
   (data, pieces) = each(

@@ -38,7 +38,7 @@ fn Mark.dots(self) -> List<Dot> {
   }
 }
 
-fn typed(marks: [List<Dot>]) -> List<Piece> {
+fn from_typed(marks: [List<Dot>]) -> List<Piece> {
   lines = marks.map(dots => "{if dots.size == 2 { "line" } else { "curve" }} {all_written(dots)}")
   design.parse(lines.join("\n"))
 }
@@ -126,7 +126,7 @@ test "each line and curve is read once, in order, just where its transforms put 
 ) {
   var rng = random.new(seed)
   marks = heap.map(mark => mark.dots())
-  expect from_svg(marks, edit rng) == typed(marks)
+  expect from_svg(marks, edit rng) == from_typed(marks)
 }
 
 fn animation(pieces: [Piece]) -> Text {
@@ -140,17 +140,11 @@ test "an SVG gives the typed design's animation, however it's ordered, turned or
   seed: u64,
 ) {
   var rng = random.new(seed), marks = ([first] + rest.first_items(12)).map(mark => mark.dots())
-  due = animation(typed(marks))
+  due = animation(from_typed(marks))
   rng.shuffle(edit marks)
   marks = marks.map(dots => if rng.below(2) == 0 { dots.reversed() } else { dots })
   expect animation(from_svg(marks, edit rng)) == due
 }
-
-// Numbers that are tiny, huge, or nearly the same as each other.
-const awkward: List<Text> = [
-  "0", "1", "-1", "90", "5e-324", "1e-160", "1e-7", "1.0000000000000002", "1e16", "1e160", "1e300",
-  "-1e300",
-]
 
 // Each ? stands for a number.
 const templates: List<Text> = [
@@ -166,7 +160,7 @@ const templates: List<Text> = [
 test "any SVG that's accepted makes a picture, however awkward its numbers" (seed: u64) {
   var rng = random.new(seed)
   for template in templates {
-    few = List.filled_by(3, _ => awkward[rng.below(awkward.size)])
+    few = List.filled_by(3, _ => shapes.awkward_number(edit rng))
     transform = ["", "scale(? ?)", "rotate(? ? ?)", "skewX(?)", "matrix(? ? ? ? ? ?)"][rng.below(5)]
     var text = "<svg><{template} transform='{transform}'/></svg>"
     while text.cut('?') is (before, some(after)) { text = "{before} {few[rng.below(3)]}{after}" }

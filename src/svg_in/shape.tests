@@ -1,4 +1,4 @@
-import ../design
+import ../design { typed }
 import ../geometry { Bounds, distance }
 
 fn drawn(tag: Str) -> List<List<Span>> {
@@ -6,8 +6,6 @@ fn drawn(tag: Str) -> List<List<Span>> {
   kind = Kind.from_name(element.name) else panic("it's a shape")
   segments_of(kind, element).map(segment => segment.spans())
 }
-
-fn typed(text: Str) -> List<List<Span>> { design.parse(text).map(piece => piece.spans) }
 
 fn starts(tag: Str) -> Text {
   drawn(tag).map(spans => "{spans[0].start.x},{spans[0].start.y}").join(" ")
