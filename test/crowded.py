@@ -1,20 +1,18 @@
 #!/usr/bin/env python3
 """Runs designs whose ends crowd together, and checks that they're planned within seconds."""
 import hashlib
-import os
 import random
-import subprocess
 import time
 from math import cos, sin, tau
 
+import selfdraw
 
-def strokes_of(name, design):
-    """Returns each stroke's pieces, as the plan lists them."""
+
+def timed_plan(name, design):
     started = time.monotonic()
-    command = [os.environ["PROGRAM"], "--time", "10m", "--plan"]
-    plan = subprocess.check_output(command, input=design, text=True, timeout=30)  # It takes a few at most.
+    plan = selfdraw.plan(design, "--time", "10m", timeout=30)  # It takes a few at most.
     print(f"{name}: planned in {time.monotonic() - started:.1f} s")
-    return [row.split(maxsplit=5)[5] for row in plan.splitlines()[2::2]]
+    return plan
 
 
 def polyline(points):
@@ -30,7 +28,8 @@ def scribble(n):
 
 # These are the strokes that come from comparing every end with every other.
 for n, count, digest in [(50_000, 1404, "df3c5a9945d06608"), (100_000, 1594, "13c2b6ef65f13a14")]:
-    strokes = strokes_of(f"a scribble of {n}", scribble(n))
+    plan = timed_plan(f"a scribble of {n}", scribble(n))
+    strokes = [" ".join(map(str, stroke.pieces)) for stroke in plan.strokes]
     assert len(strokes) == count, f"{len(strokes)} strokes"
     assert hashlib.sha256("\n".join(strokes).encode()).hexdigest()[:16] == digest, "the strokes have changed"
 
@@ -47,5 +46,4 @@ crowds = {
 }
 
 for name, points in crowds.items():
-    drawn = sorted(int(piece) for stroke in strokes_of(name, polyline(points)) for piece in stroke.split())
-    assert drawn == list(range(1, N + 1)), f"{name}: a piece is lost or repeated"
+    assert timed_plan(name, polyline(points)).draws_each_once(N), f"{name}: a piece is lost or repeated"

@@ -1,10 +1,10 @@
 #!/usr/bin/env python3
 """Runs large and awkward designs, and checks that every piece and frame is accounted for."""
 import math
-import os
 import random
-import subprocess
 import xml.etree.ElementTree as xml
+
+import selfdraw
 
 FRAMES = 36_000
 random.seed(1)
@@ -38,19 +38,15 @@ def stippling(side):
 def check(name, pieces, expected_strokes, *settings):
     pieces = list(pieces)
     random.shuffle(pieces)
+    design, options = "\n".join(pieces), ["--frames", FRAMES, *settings]
 
-    def selfdraw(*options):
-        command = [os.environ["PROGRAM"], "--frames", str(FRAMES), *settings, *options]
-        return subprocess.check_output(command, input="\n".join(pieces), text=True)
-
-    rows = [row.split() for row in selfdraw("--plan").splitlines()[1:]]
-    drawn = sorted(int(line) for row in rows for line in row[5:])
-    assert drawn == list(range(1, len(pieces) + 1)), f"{name}: a piece is lost or repeated"
-    assert sum(int(row[1]) for row in rows) == FRAMES, f"{name}: the frames don't add up"
-    assert len(rows) == 2 * expected_strokes + 1, f"{name}: {len(rows) // 2} strokes"
-    paths = xml.fromstring(selfdraw()).findall(".//{*}path")
+    plan = selfdraw.plan(design, *options)
+    assert plan.draws_each_once(len(pieces)), f"{name}: a piece is lost or repeated"
+    assert sum(move.frames for move in plan.moves) == FRAMES, f"{name}: the frames don't add up"
+    assert len(plan.strokes) == expected_strokes, f"{name}: {len(plan.strokes)} strokes"
+    paths = xml.fromstring(selfdraw.output(design, *options)).findall(".//{*}path")
     assert len(paths) == expected_strokes, f"{name}: {len(paths)} paths"
-    return rows
+    return plan
 
 
 check("lattice", lattice(150), 1 + 2 * 149)  # the border, and each line straight across
@@ -60,5 +56,5 @@ check("stippling", stippling(100), 10_000)
 
 # 9,999 pauses of 3 frames fit. Longer ones don't, and are cut to leave each stroke a frame.
 for lift, pause in [("100ms", 3), ("300000000h", 2)]:
-    rows = check(f"--lift {lift}", stippling(100), 10_000, "--lift", lift)
-    assert {int(row[1]) for row in rows[2:-1:2]} == {pause}, f"--lift {lift}: a pause is wrong"
+    plan = check(f"--lift {lift}", stippling(100), 10_000, "--lift", lift)
+    assert {move.frames for move in plan.pauses} == {pause}, f"--lift {lift}: a pause is wrong"

@@ -4,19 +4,14 @@ import os
 import pathlib
 import re
 import shutil
-import subprocess
 import sys
 
+import selfdraw
 from browser import Browser
 
 VASE = "curve 10,0 -10,40 10,100\ncurve 30,0 50,40 30,100\nline 10,0 30,0\nline 10,100 30,100\n"
 LEVEL_LINE = "line 0,0 100,0\n"
 BOWL = "line 0,0 100,0\nline 100,0 70,40\nline 70,40 30,40\nline 30,40 0,0\n"
-
-
-def selfdraw(design, *options):
-    command = [os.environ["PROGRAM"], "-t", "2s", *options]
-    return subprocess.check_output(command, input=design, text=True)
 
 
 def without_animation(svg):
@@ -26,7 +21,7 @@ def without_animation(svg):
 def check(name, design, size, paper, window):
     """`size` is the design's, with its longer side as 1,000."""
     print(f"{name} on {paper}, in a window of {window}")
-    svg = selfdraw(design, "--paper", paper, "--ink", "white", "--width", "20")
+    svg = selfdraw.output(design, "-t", "2s", "--paper", paper, "--ink", "white", "--width", "20")
     browser.open(svg, *window)
     assert browser.evaluate("[scrollWidth, scrollHeight, clientWidth, clientHeight]") == [*window, *window], "it scrolls"
 

@@ -4,9 +4,9 @@ import math
 import os
 import pathlib
 import shutil
-import subprocess
 import sys
 
+import selfdraw
 from browser import Browser
 
 FPS = 30
@@ -22,16 +22,12 @@ ROWS += "".join(f"line {x},{y} {x},{y + 20}\n" for x, y in zip([800, 0] * 25, ra
 ROWS += "line 800,480 1000,490\nline 1000,490 800,500\n"
 
 
-def selfdraw(design, *options):
-    return subprocess.check_output([os.environ["PROGRAM"], *options], input=design, text=True)
-
-
 def play(design, time, window):
     """Opens a design of one stroke, and returns the frames in which that's being drawn."""
-    browser.open(selfdraw(design, "--time", time, "--ink", "black", "--paper", "white", "--width", "1"), *window)
-    [_, _, stroke, _] = selfdraw(design, "--time", time, "--plan").splitlines()
-    first, count = map(int, stroke.split()[:2])
-    return range(first + 1, first + count)
+    svg = selfdraw.output(design, "--time", time, "--ink", "black", "--paper", "white", "--width", "1")
+    browser.open(svg, *window)
+    [stroke] = selfdraw.plan(design, "--time", time).strokes
+    return range(stroke.start + 1, stroke.end)
 
 
 def tips_at(frames, within):

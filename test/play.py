@@ -9,6 +9,8 @@ import shutil
 import subprocess
 import sys
 
+import selfdraw
+
 POTS = (pathlib.Path(__file__).resolve().parent.parent / "examples" / "pots.txt").read_text()
 
 # A loop with gaps to close, two kinds of dot, a speck, a line drawn twice, a cusp and a hairpin.
@@ -63,11 +65,6 @@ onload = () => setTimeout(() => {
 """
 
 
-def selfdraw(design, frames, fps, *options):
-    command = [os.environ["PROGRAM"], "--frames", str(frames), "--fps", str(fps), *options]
-    return subprocess.run(command, input=design, capture_output=True, text=True, check=True).stdout
-
-
 def watch(svg, frames, fps):
     page = pathlib.Path("page.html").resolve()
     page.write_text(f"{svg}<script>const FRAMES = {frames}, FPS = {fps};{OBSERVER}</script>")
@@ -80,14 +77,14 @@ def watch(svg, frames, fps):
 
 
 def check(name, design, frames, fps, pause=None):
-    options = ["--lift", f"{pause / fps:.3f}s"] if pause else []
-    print(f"{name}, in {frames} frames", *options)
-    while_loading, dots, moments = watch(selfdraw(design, frames, fps, *options), frames, fps)
-    rows = selfdraw(design, frames, fps, *options, "--plan").splitlines()[1:]
+    pauses = ["--lift", f"{pause / fps:.3f}s"] if pause else []
+    print(f"{name}, in {frames} frames", *pauses)
+    options = ["--frames", frames, "--fps", fps, *pauses]
+    while_loading, dots, moments = watch(selfdraw.output(design, *options), frames, fps)
+    plan = selfdraw.plan(design, *options)
 
     # With fewer frames than this, some moves are instant, and the pen's arrival may be one.
-    strokes = len(rows) // 2
-    needed = (strokes - 1) * (pause or 1) + strokes + 2
+    needed = len(plan.pauses) * (pause or 1) + len(plan.strokes) + 2
 
     assert set(while_loading) == {"hidden"}, "the drawing shows before it's drawn"
     assert frames < needed or not any(moments[0]["ink"]), "the page doesn't start blank"
@@ -96,24 +93,19 @@ def check(name, design, frames, fps, pause=None):
     for half, (before, after) in enumerate(zip(moments, moments[1:])):
         assert all(a <= b for a, b in zip(before["ink"], after["ink"])), f"ink vanishes at {half / 2}"
 
-    strokes_done = 0
-    for row in rows:
-        start, length, move = row.split()[:3]
-        during = moments[2 * int(start) + 1 : 2 * (int(start) + int(length))]
-        if move == "lift" and during:
-            moment = during[len(during) // 2]
-            assert moment["front"] is None and sum(moment["ink"]) == strokes_done, f"ink grows in {row}"
-            assert moment["under_tip"][1] - moment["tip"][1] > 10, f"the pen isn't raised in {row}"
-        elif move == "stroke":
-            dot = dots[strokes_done]
-            for moment in during:
-                share = moment["ink"][strokes_done]
-                assert share == 1 if dot else 0 < share < 1, f"the ink is off schedule in {row}"
-                assert math.dist(moment["tip"], dot or moment["front"]) < 1, f"the pen leaves the ink in {row}"
-                assert moment["opacity"] == 1, f"the pen can't be seen in {row}"
-            strokes_done += 1
+    for strokes_done, lift in enumerate(plan.lifts):
+        if lift.frames > 0:
+            moment = moments[lift.start + lift.end]  # This is halfway through.
+            assert moment["front"] is None and sum(moment["ink"]) == strokes_done, f"ink grows in {lift}"
+            assert moment["under_tip"][1] - moment["tip"][1] > 10, f"the pen isn't raised in {lift}"
 
-    assert strokes_done == len(moments[0]["ink"])
+    assert len(plan.strokes) == len(moments[0]["ink"])
+    for index, (stroke, dot) in enumerate(zip(plan.strokes, dots)):
+        for moment in moments[2 * stroke.start + 1 : 2 * stroke.end]:
+            share = moment["ink"][index]
+            assert share == 1 if dot else 0 < share < 1, f"the ink is off schedule in {stroke}"
+            assert math.dist(moment["tip"], dot or moment["front"]) < 1, f"the pen leaves the ink in {stroke}"
+            assert moment["opacity"] == 1, f"the pen can't be seen in {stroke}"
 
 
 if not shutil.which("chromium"):

@@ -1,28 +1,26 @@
 #!/usr/bin/env python3
 """Runs the largest SVGs that `use` may make, and checks that larger ones are refused in seconds."""
-import os
 import pathlib
-import subprocess
 import time
 
+import selfdraw
 
-def selfdraw(body, prolog=""):
+
+def timed_run(body, prolog=""):
     started = time.monotonic()
-    command = [os.environ["PROGRAM"], "--frames", "36000", "--plan", "--gap", "0"]
-    done = subprocess.run(command, input=f"{prolog}<svg>{body}</svg>", capture_output=True, text=True)
+    done = selfdraw.run(f"{prolog}<svg>{body}</svg>", "--frames", 36_000, "--plan", "--gap", 0)
     return done, time.monotonic() - started
 
 
 def draws(name, body, pieces):
-    done, seconds = selfdraw(body)
+    done, seconds = timed_run(body)
     print(f"{name}: drawn in {seconds:.1f} s")
     assert done.returncode == 0 and done.stderr == "", f"{name}: {done.stderr}"
-    drawn = sorted(int(piece) for row in done.stdout.splitlines()[1:] for piece in row.split()[5:])
-    assert drawn == list(range(1, pieces + 1)), f"{name}: a piece is lost or repeated"
+    assert selfdraw.Plan(done.stdout).draws_each_once(pieces), f"{name}: a piece is lost or repeated"
 
 
 def refuses(name, body, message, prolog=""):
-    done, seconds = selfdraw(body, prolog)
+    done, seconds = timed_run(body, prolog)
     print(f"{name}: refused in {seconds:.1f} s")
     assert (done.returncode, done.stdout) == (1, "") and message in done.stderr, f"{name}: {done.stderr}"
     assert seconds < 20, f"{name}: too slow"  # It takes under a second on a quiet machine.

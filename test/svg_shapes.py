@@ -9,6 +9,8 @@ import shutil
 import subprocess
 import sys
 
+import selfdraw
+
 random.seed(1)
 
 # For each pair of pictures, samples both outlines, fits the design's to the page, and gives how far
@@ -93,17 +95,14 @@ def designs():
         yield element("ellipse", cx=x, cy=y, rx=rx, ry=ry) + element("polygon", points=numbers(6))
 
 
-def selfdraw(svg):
-    return subprocess.check_output([os.environ["PROGRAM"], "-t", "2s", "--gap", "0"], input=svg, text=True)
-
-
 if not shutil.which("chromium"):
     pathlib.Path(os.environ["SKIP_FILE"]).write_text("chromium isn't installed")
     sys.exit(0)
 
 pictures = [f'<svg xmlns="http://www.w3.org/2000/svg">{body}</svg>' for body in designs()]
 page = pathlib.Path("page.html").resolve()
-page.write_text("".join(f"<div>{svg}{selfdraw(svg)}</div>" for svg in pictures) + f"<script>{COMPARE}</script>")
+pairs = "".join(f"<div>{svg}{selfdraw.output(svg, '-t', '2s', '--gap', 0)}</div>" for svg in pictures)
+page.write_text(f"{pairs}<script>{COMPARE}</script>")
 shown = subprocess.run(
     ["chromium", "--headless", "--no-sandbox", "--user-data-dir=profile", "--dump-dom", page.as_uri()],
     capture_output=True, text=True, timeout=240, check=True,
