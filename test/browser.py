@@ -1,16 +1,26 @@
-"""Drives Chromium, for the scripts that look at pictures of its window."""
+"""Drives Chromium, for the scripts that ask what a real browser shows."""
 import base64
 import json
+import os
 import pathlib
+import shutil
 import struct
 import subprocess
+import sys
 import zlib
 
 
 class Browser:
-    """One tab of Chromium, which is driven by its DevTools protocol and ends with this script."""
+    """One tab of Chromium, driven by its DevTools protocol, which lasts as long as a `with` block.
+
+    Where there's no Chromium, making one ends the script, which then counts as skipped.
+    """
 
     def __init__(self):
+        if not shutil.which("chromium"):
+            pathlib.Path(os.environ["SKIP_FILE"]).write_text("chromium isn't installed")
+            sys.exit(0)
+
         command = """exec timeout 300 chromium --headless --no-sandbox --user-data-dir=profile \
             --remote-debugging-pipe 3<&0 4>&1 >/dev/null 2>&1"""
         self.process = subprocess.Popen(command, shell=True, stdin=subprocess.PIPE, stdout=subprocess.PIPE)
@@ -20,7 +30,10 @@ class Browser:
         self.call("Page.enable")
         self.call("Emulation.setDefaultBackgroundColorOverride", color=dict(r=0, g=0, b=0, a=0))
 
-    def close(self):
+    def __enter__(self):
+        return self
+
+    def __exit__(self, *_):
         self.process.communicate()
 
     def send(self, method, **params):
@@ -43,15 +56,22 @@ class Browser:
         assert "result" in reply and "exceptionDetails" not in reply["result"], reply
         return reply["result"]
 
-    def open(self, svg, width, height):
-        file = pathlib.Path("drawing.svg").resolve()
-        file.write_text(svg)
+    def open_svg(self, svg, width, height):
+        self.open("drawing.svg", svg, width, height)
+
+    def open_html(self, html):
+        self.open("page.html", html, 800, 600)
+
+    def open(self, name, text, width, height):
+        file = pathlib.Path(name).resolve()
+        file.write_text(text)
         self.call("Emulation.setDeviceMetricsOverride", width=width, height=height, deviceScaleFactor=1, mobile=False)
         self.send("Page.navigate", url=file.as_uri())
         while self.receive().get("method") != "Page.loadEventFired":
             pass
 
     def evaluate(self, script):
+        """The outer element's members are in scope. That's slow, so put heavy work in the page's own script."""
         expression = f"with (document.documentElement) {{ {script} }}"
         return self.call("Runtime.evaluate", expression=expression, returnByValue=True)["result"].get("value")
 

@@ -1,10 +1,6 @@
 #!/usr/bin/env python3
 """Opens SVGs in a real browser's window, and checks the paper in pictures of it."""
-import os
-import pathlib
 import re
-import shutil
-import sys
 
 import selfdraw
 from browser import Browser
@@ -22,7 +18,7 @@ def check(name, design, size, paper, window):
     """`size` is the design's, with its longer side as 1,000."""
     print(f"{name} on {paper}, in a window of {window}")
     svg = selfdraw.output(design, "-t", "2s", "--paper", paper, "--ink", "white", "--width", "20")
-    browser.open(svg, *window)
+    browser.open_svg(svg, *window)
     assert browser.evaluate("[scrollWidth, scrollHeight, clientWidth, clientHeight]") == [*window, *window], "it scrolls"
 
     # The pen hasn't arrived yet. A picture's colors are rounded if they're partly clear.
@@ -45,21 +41,14 @@ def check(name, design, size, paper, window):
         assert abs(min(places) - (room / 2 - half)) <= 1.5, "the drawing has moved"
         assert abs(max(places) + 1 - (room / 2 + half)) <= 1.5, "the drawing has moved"
 
-    browser.open(without_animation(svg), *window)
+    browser.open_svg(without_animation(svg), *window)
     assert browser.picture_at(0) == finished, "a viewer that doesn't animate shows something else"
 
 
-if not shutil.which("chromium"):
-    pathlib.Path(os.environ["SKIP_FILE"]).write_text("chromium isn't installed")
-    sys.exit(0)
-
-browser = Browser()
-try:
+with Browser() as browser:
     check("a vase", VASE, (400, 1000), "#202830ff", (1280, 720))
     check("a level line", LEVEL_LINE, (1000, 0), "#202830ff", (400, 900))
     for paper in ("#202830ff", "#20283080", "#00000000"):
         check("a vase", VASE, (400, 1000), paper, (2000, 100))
         check("a level line", LEVEL_LINE, (1000, 0), paper, (100, 2000))
         check("a bowl", BOWL, (1000, 400), paper, (2000, 100))
-finally:
-    browser.close()

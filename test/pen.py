@@ -1,10 +1,6 @@
 #!/usr/bin/env python3
 """Checks in a real browser that the pen is on the end of the ink in the picture, and slows at corners."""
 import math
-import os
-import pathlib
-import shutil
-import sys
 
 import selfdraw
 from browser import Browser
@@ -25,7 +21,7 @@ ROWS += "line 800,480 1000,490\nline 1000,490 800,500\n"
 def play(design, time, window):
     """Opens a design of one stroke, and returns the frames in which that's being drawn."""
     svg = selfdraw.output(design, "--time", time, "--ink", "black", "--paper", "white", "--width", "1")
-    browser.open(svg, *window)
+    browser.open_svg(svg, *window)
     [stroke] = selfdraw.plan(design, "--time", time).strokes
     return range(stroke.start + 1, stroke.end)
 
@@ -64,15 +60,8 @@ def check_corners(name, design, time, corners, part=slice(None)):
         assert away < INK_WIDTH, f"the pen is slowest {away:.0f} from the corner at {corner}"
 
 
-if not shutil.which("chromium"):
-    pathlib.Path(os.environ["SKIP_FILE"]).write_text("chromium isn't installed")
-    sys.exit(0)
-
-browser = Browser()
-try:
+with Browser() as browser:
     for window in [(800, 600), (1280, 720), (1920, 1080), (3840, 2160)]:
         check_ink("a scalloped border", BORDER, window)
     check_corners("a scalloped tile", TILE, "60s", [(100, 605), (1100, 605)])
     check_corners("5,000 scallops", ROWS, "20m", [(1100, 590)], part=slice(17_800, 18_200))
-finally:
-    browser.close()

@@ -1,15 +1,10 @@
 #!/usr/bin/env python3
 """Plays designs in a real browser, and checks what they show at every half frame."""
-import json
 import math
-import os
 import pathlib
-import re
-import shutil
-import subprocess
-import sys
 
 import selfdraw
+from browser import Browser
 
 POTS = (pathlib.Path(__file__).resolve().parent.parent / "examples" / "pots.txt").read_text()
 
@@ -28,11 +23,12 @@ curve 50,40 90,10 50,10 90,40
 curve 10,50 60,50 10,50
 """
 
-# Each moment is read just after its time, so that it's never on the edge between two animations.
+# This is in the page itself, so that `whileLoading` is read before the animations start. Each moment
+# is read just after its time, so that it's never on the edge between two animations.
 OBSERVER = """
 const svg = document.querySelector("svg"), paths = [...svg.querySelectorAll("path[id]")];
 const whileLoading = paths.map(path => getComputedStyle(path).visibility);
-onload = () => setTimeout(() => {
+function watch(frames, fps) {
   const inked = path => {
     const style = getComputedStyle(path);
     if (style.visibility == "hidden") return 0;
@@ -48,8 +44,8 @@ onload = () => setTimeout(() => {
   });
   const moments = [];
   svg.pauseAnimations();
-  for (let half = 0; half <= 2 * FRAMES; half++) {
-    svg.setCurrentTime(half / 2 / FPS + 0.0001);
+  for (let half = 0; half <= 2 * frames; half++) {
+    svg.setCurrentTime(half / 2 / fps + 0.0001);
     const ink = paths.map(inked), at = ink.findIndex(share => 0 < share && share < 1);
     const front = at < 0 ? null : paths[at].getPointAtLength(ink[at] * paths[at].getTotalLength());
     moments.push({
@@ -60,20 +56,14 @@ onload = () => setTimeout(() => {
       opacity: +getComputedStyle(svg.getElementById("pen")).opacity,
     });
   }
-  document.body.innerHTML = "<pre>" + JSON.stringify([whileLoading, dots, moments]) + "</pre>";
-});
+  return [whileLoading, dots, moments];
+}
 """
 
 
 def watch(svg, frames, fps):
-    page = pathlib.Path("page.html").resolve()
-    page.write_text(f"{svg}<script>const FRAMES = {frames}, FPS = {fps};{OBSERVER}</script>")
-    shown = subprocess.run(
-        ["chromium", "--headless", "--no-sandbox", "--user-data-dir=profile",
-         "--virtual-time-budget=1000", "--dump-dom", page.as_uri()],
-        capture_output=True, text=True, timeout=120, check=True,
-    ).stdout
-    return json.loads(re.search("<pre>(.*)</pre>", shown)[1])
+    browser.open_html(f"{svg}<script>{OBSERVER}</script>")
+    return browser.evaluate(f"watch({frames}, {fps})")
 
 
 def check(name, design, frames, fps, pause=None):
@@ -108,14 +98,11 @@ def check(name, design, frames, fps, pause=None):
             assert moment["opacity"] == 1, f"the pen can't be seen in {stroke}"
 
 
-if not shutil.which("chromium"):
-    pathlib.Path(os.environ["SKIP_FILE"]).write_text("chromium isn't installed")
-    sys.exit(0)
-
-check("pots", POTS, 900, 30)
-check("pots", POTS, 25, 30)  # Some strokes and lifts get no frame.
-check("oddments", ODDMENTS, 200, 7)
-check("oddments", ODDMENTS, 200, 7, pause=9)
-check("pots", POTS, 143, 30, pause=3)  # Every other move gets just one frame.
-check("pots", POTS, 120, 30, pause=3)  # The pauses leave some strokes no frame.
-check("a lone dot", "circle 3,3 0", 12, 24)
+with Browser() as browser:
+    check("pots", POTS, 900, 30)
+    check("pots", POTS, 25, 30)  # Some strokes and lifts get no frame.
+    check("oddments", ODDMENTS, 200, 7)
+    check("oddments", ODDMENTS, 200, 7, pause=9)
+    check("pots", POTS, 143, 30, pause=3)  # Every other move gets just one frame.
+    check("pots", POTS, 120, 30, pause=3)  # The pauses leave some strokes no frame.
+    check("a lone dot", "circle 3,3 0", 12, 24)

@@ -1,15 +1,9 @@
 #!/usr/bin/env python3
 """Checks that the ink for an SVG's shapes is where Chromium puts those shapes."""
-import json
-import os
-import pathlib
 import random
-import re
-import shutil
-import subprocess
-import sys
 
 import selfdraw
+from browser import Browser
 
 random.seed(1)
 
@@ -53,11 +47,12 @@ function strays(from, to) {
   }));
 }
 
-const results = [...document.querySelectorAll("div")].map(({children: [design, drawing]}) => {
-  const due = fitted(outline(design, "g > a > *")), ink = outline(drawing, "path");
-  return [Math.max(strays(due, ink), strays(ink, due)), ink.length / due.length];
-});
-document.body.innerHTML = `<pre>${JSON.stringify(results)}</pre>`;
+function compare() {
+  return [...document.querySelectorAll("div")].map(({children: [design, drawing]}) => {
+    const due = fitted(outline(design, "g > a > *")), ink = outline(drawing, "path");
+    return [Math.max(strays(due, ink), strays(ink, due)), ink.length / due.length];
+  });
+}
 """
 
 
@@ -95,20 +90,14 @@ def designs():
         yield element("ellipse", cx=x, cy=y, rx=rx, ry=ry) + element("polygon", points=numbers(6))
 
 
-if not shutil.which("chromium"):
-    pathlib.Path(os.environ["SKIP_FILE"]).write_text("chromium isn't installed")
-    sys.exit(0)
-
 pictures = [f'<svg xmlns="http://www.w3.org/2000/svg">{body}</svg>' for body in designs()]
-page = pathlib.Path("page.html").resolve()
-pairs = "".join(f"<div>{svg}{selfdraw.output(svg, '-t', '2s', '--gap', 0)}</div>" for svg in pictures)
-page.write_text(f"{pairs}<script>{COMPARE}</script>")
-shown = subprocess.run(
-    ["chromium", "--headless", "--no-sandbox", "--user-data-dir=profile", "--dump-dom", page.as_uri()],
-    capture_output=True, text=True, timeout=240, check=True,
-).stdout
+with Browser() as browser:
+    drawings = [selfdraw.output(svg, "-t", "2s", "--gap", 0) for svg in pictures]
+    pairs = "".join(f"<div>{svg}{drawing}</div>" for svg, drawing in zip(pictures, drawings))
+    browser.open_html(f"{pairs}<script>{COMPARE}</script>")
+    results = browser.evaluate("compare()")
 
 # The page is 1,000 long, and the ink is 4 wide. Samples can cut a corner by half a step.
-for svg, (strays, ratio) in zip(pictures, json.loads(re.search("<pre>(.*)</pre>", shown)[1]), strict=True):
+for svg, (strays, ratio) in zip(pictures, results, strict=True):
     print(f"{strays:.2f} {ratio:.4f}")
     assert strays < 4 and abs(ratio - 1) < 0.005, f"the ink strays by {strays}, and is {ratio} as long: {svg}"
