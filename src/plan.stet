@@ -3,8 +3,9 @@ part proofs/plan
 
 import ./design { Piece }
 import ./ends { find_ends }
-import ./geometry { Bounds, Point, Span }
-import ./order { Figure, Footprint, Rect, Visit }
+import ./footprints { figure_of, footprint_of }
+import ./geometry
+import ./order { Visit }
 import ./pace { Pace, Time }
 import ./page { Page }
 import ./pairing
@@ -122,8 +123,8 @@ fn lift_time(pieces: [Piece], ordered: [Stroke], next: Size) -> Time {
   if next == 0 { return entrance_time }
   if next == ordered.size { return exit_time }
   pace.lift_time(
-    position(pieces, ordered[next - 1].last_end()),
-    position(pieces, ordered[next].first_end()),
+    strokes.position(pieces, ordered[next - 1].last_end()),
+    strokes.position(pieces, ordered[next].first_end()),
   )
 }
 
@@ -146,8 +147,8 @@ fn strokes_in_order(pieces: [Piece], partners: [Size?]) -> List<Stroke> {
     if found[at].is_loop(partners) { found[at] = start_loop(pieces, partners, found[at]) }
   }
 
-  footprints = found.map(stroke => footprint_of(pieces, partners, stroke))
-  visits = order.arrange(footprints)
+  measured = found.map(stroke => footprint_of(pieces, partners, stroke))
+  visits = order.arrange(measured)
   ordered = visits.map(visit => {
     stroke = found[visit.stroke]
     if visit.is_reversed { stroke.reversed() } else { stroke }
@@ -165,35 +166,15 @@ fn strokes_in_order(pieces: [Piece], partners: [Size?]) -> List<Stroke> {
 
   prove every at, stroke in ordered {
     if figure_of(pieces, partners, stroke) returns figure {
-      figure == footprints[visits[at].stroke].figure
+      figure == measured[visits[at].stroke].figure
     }
   } by {
     if visits[at].is_reversed {
-      reversed_keeps_figure(pieces, partners, found[visits[at].stroke], stroke)
+      footprints.reversed_keeps_figure(pieces, partners, found[visits[at].stroke], stroke)
     }
   }
 
   ordered
-}
-
-fn footprint_of(pieces: [Piece], partners: [Size?], stroke: Stroke) -> Footprint {
-  start = position(pieces, stroke.first_end())
-  Footprint {
-    figure: figure_of(pieces, partners, stroke),
-    start,
-    end: if stroke.is_loop(partners) { start } else { position(pieces, stroke.last_end()) },
-  }
-}
-
-// A stroke is always measured in the same direction, so that turning it round can't change how its
-// box or its area is rounded.
-fn figure_of(pieces: [Piece], partners: [Size?], stroke: Stroke) -> Figure {
-  measure(pieces, stroke.in_standard_direction(), stroke.is_loop(partners))
-}
-
-fn measure(pieces: [Piece], stroke: Stroke, is_loop: Bool) -> Figure {
-  spans = stroke.spans(pieces)
-  Figure { box: box_around(spans), area: if is_loop { area_inside(spans) } else { none } }
 }
 
 // A hand starts a closed shape near its top, at a corner if it has one, and goes counterclockwise.
@@ -204,7 +185,7 @@ fn start_loop(pieces: [Piece], partners: [Size?], stroke: Stroke) -> Stroke {
   claim result.is_whole(partners) and result.has_pieces_of(stroke)
 
   best = stroke.entries.find_min_by(entry => {
-    at = position(pieces, entry)
+    at = strokes.position(pieces, entry)
     partner = partners[entry] else panic("a loop has no loose end")
     (not is_corner(pieces, entry, partner), at.y.round(), at.x)
   }) else panic("a stroke has a piece")
@@ -220,26 +201,4 @@ fn is_corner(pieces: [Piece], end: Size, partner: Size) -> Bool {
   one_way = strokes.spans_from(pieces, end)[0].direction_at_start()
   other_way = strokes.spans_from(pieces, partner)[0].direction_at_start()
   one_way.dot(other_way) > (150.0).to_radians().cos()
-}
-
-fn position(pieces: [Piece], end: Size) -> Point { strokes.spans_from(pieces, end)[0].start }
-
-fn box_around(spans: [Span]) -> Rect {
-  Bounds { low, high } = Bounds.around(spans.flat_map(span => span.outermost()))
-  Rect {
-    left: hundredths(low.x),
-    top: hundredths(low.y),
-    right: hundredths(high.x),
-    bottom: hundredths(high.y),
-  }
-}
-
-// In square hundredths.
-fn area_inside(spans: [Span]) -> Size {
-  area = geometry.signed_area(geometry.flatten(spans)).abs()
-  geometry.nearest_step(area * 10_000).to_int() else panic("it's on the page")
-}
-
-fn hundredths(length: F64) -> i32 {
-  i32(geometry.nearest_step(length * 100).to_int() else panic("it's on the page"))
 }

@@ -2,7 +2,7 @@
 part proofs/strokes
 
 import ./design { Piece }
-import ./geometry { Span }
+import ./geometry { Point, Span }
 
 // What's drawn without lifting the pen, given as the end at which the pen enters each piece.
 pub data Stroke { entries: List<Size> }
@@ -176,6 +176,8 @@ pub fn spans_from(pieces: [Piece], end: Size) -> List<Span> {
   spans = pieces[piece_of(end)].spans
   if end % 2 == 0 { spans } else { geometry.reversed(spans) }
 }
+
+pub fn position(pieces: [Piece], end: Size) -> Point { spans_from(pieces, end)[0].start }
 
 pub fn Stroke.spans(self, pieces: [Piece]) -> List<Span> {
   @entries.flat_map(end => spans_from(pieces, end))

@@ -34,18 +34,3 @@ proof fn one_more_stroke(visits: [Visit], amounts: [Int], stroke: Int) {
     == visits.sum(visit => amount_at(amounts, visit.stroke, stroke))
       + amounts[stroke] * visits.count(visit => visit.stroke == stroke)
 }
-
-proof fn reversed_keeps_figure(
-  pieces: [Piece],
-  partners: [Size?],
-  stroke: Stroke,
-  backward: Stroke,
-) {
-  require strokes.is_two_way(partners), stroke.is_whole(partners), backward.is_reverse_of(stroke)
-  claim if figure_of(pieces, partners, backward) returns one
-      and figure_of(pieces, partners, stroke) returns other {
-    one == other
-  }
-
-  strokes.reversed_keeps_lesser_way(stroke, backward)
-}
