@@ -5,6 +5,7 @@ import ./design { Piece }
 import ./ends { find_ends }
 import ./footprints { figure_of, footprint_of }
 import ./geometry
+import ./loops { start_loop }
 import ./order { Visit }
 import ./pace { Pace, Time }
 import ./page { Page }
@@ -175,30 +176,4 @@ fn strokes_in_order(pieces: [Piece], partners: [Size?]) -> List<Stroke> {
   }
 
   ordered
-}
-
-// A hand starts a closed shape near its top, at a corner if it has one, and goes counterclockwise.
-fn start_loop(pieces: [Piece], partners: [Size?], stroke: Stroke) -> Stroke {
-  proved require strokes.is_two_way(partners)
-    and stroke.is_whole(partners)
-    and stroke.is_loop(partners)
-  claim result.is_whole(partners) and result.has_pieces_of(stroke)
-
-  best = stroke.entries.find_min_by(entry => {
-    at = strokes.position(pieces, entry)
-    partner = partners[entry] else panic("a loop has no loose end")
-    (not is_corner(pieces, entry, partner), at.y.round(), at.x)
-  }) else panic("a stroke has a piece")
-
-  onward = stroke.rotated(best)
-  if not geometry.is_clockwise(geometry.flatten(stroke.spans(pieces))) { return onward }
-  backward = onward.reversed()
-  proof strokes.reversed_is_whole(onward, backward, partners)
-  backward
-}
-
-fn is_corner(pieces: [Piece], end: Size, partner: Size) -> Bool {
-  one_way = strokes.spans_from(pieces, end)[0].direction_at_start()
-  other_way = strokes.spans_from(pieces, partner)[0].direction_at_start()
-  one_way.dot(other_way) > (150.0).to_radians().cos()
 }
