@@ -9,11 +9,11 @@ pub fn render(plan: Plan, noun: Str) -> Text {
   for index, stroke in plan.strokes {
     numbers = stroke.entries.map(end => "{plan.page.pieces[strokes.piece_of(end)].number}")
     label = if numbers.size == 1 { "{noun}" } else { "{noun}s" }
-    text.add(row(plan.lift_before(index), "lift"))
-    text.add(row(plan.slot_of(index), "stroke {index + 1}: {label} {numbers.join(" ")}"))
+    text.add(row(plan.timeline.lift_before(index), "lift"))
+    text.add(row(plan.timeline.slot_of(index), "stroke {index + 1}: {label} {numbers.join(" ")}"))
   }
 
-  text + row(plan.last_lift(), "lift")
+  text + row(plan.timeline.last_lift(), "lift")
 }
 
 fn row(slot: Slot, move: Str) -> Text {

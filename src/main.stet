@@ -11,6 +11,7 @@ import ./plan
 import ./svg
 import ./svg_in/artwork
 import ./svg_in/encoding
+import ./timeline { Timeline }
 
 // Turns line segments and curves, in any order, into an SVG of a pen drawing them.
 //
@@ -148,18 +149,17 @@ fn run(options: Options) {
   }
 
   io.save_or_print(output, add => add(text)) catch e { fail Failure.write_failed("{e}") }
-  note_if_hurried(drawing, lift)
+  note_if_hurried(drawing.timeline)
 }
 
-fn note_if_hurried(drawing: plan.Plan, lift: Size?) {
-  pauses = drawing.strokes.size - 1
-  needed = i128(pauses) * (lift else 1) + (drawing.slots.size - pauses)
-  if lift is some(asked) and pauses > 0 and drawing.lift_before(1).frames < asked {
-    given = drawing.lift_before(1).frames.with_noun("frame", "frames")
+fn note_if_hurried(timeline: Timeline) {
+  needed = timeline.frames_needed
+  if timeline.shortened_pause is some(frames) {
+    given = frames.with_noun("frame", "frames")
     io.print_error("selfdraw: note: --lift is cut to {given}, as it needs {needed} frames in all")
   }
 
-  if drawing.slots.any(slot => slot.frames == 0) {
+  if timeline.has_instant_move() {
     io.print_error("selfdraw: note: with under {needed} frames, some strokes or lifts are instant")
   }
 }

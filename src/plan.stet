@@ -11,7 +11,7 @@ import ./pace { Pace, Time }
 import ./page { Page }
 import ./pairing
 import ./strokes { Stroke }
-import ./timeline { Slot }
+import ./timeline { Timeline, Times }
 
 // How long the pen takes to arrive before the first stroke, and to leave after the last.
 const entrance_time = 450_000
@@ -21,14 +21,8 @@ pub data Plan {
   page: Page,
   strokes: List<Stroke>,
   paces: List<Pace>,  // one for each stroke
-  slots: List<Slot>,  // a lift, and then a stroke and a lift for each stroke
+  timeline: Timeline,
 }
-
-pub fn Plan.lift_before(self, stroke: Size) -> Slot { @slots[2 * stroke] }
-
-pub fn Plan.slot_of(self, stroke: Size) -> Slot { @slots[2 * stroke + 1] }
-
-pub fn Plan.last_lift(self) -> Slot { @slots[2 * @strokes.size] }
 
 // `gap` is how far apart two ends may be and still touch, in page units. `lift` is how many frames
 // to pause between two strokes. Without it, that goes by how far the pen travels.
@@ -52,14 +46,15 @@ pub fn make(take page: Page, gap: F64, frames: u32, lift: Size? = none) -> Plan 
   }
 
   // Stroke times and pen lifts add up to the requested number of frames.
-  claim result.slots.size == 2 * result.strokes.size + 1 and timeline.is_back_to_back(result.slots)
-  claim result.slots.sum(slot => slot.frames) == frames
-  claim if (lift is none or result.strokes.size < 2) and frames >= result.slots.size {
-    every slot in result.slots { slot.frames >= 1 }
+  claim result.timeline.slots.size == 2 * result.strokes.size + 1
+    and timeline.is_back_to_back(result.timeline.slots)
+  claim result.timeline.slots.sum(slot => slot.frames) == frames
+  claim if (lift is none or result.strokes.size < 2) and frames >= result.timeline.slots.size {
+    every slot in result.timeline.slots { slot.frames >= 1 }
   }
 
   // The last frame shows the finished drawing.
-  claim if frames > 0 { result.last_lift().frames >= 1 }
+  claim if frames > 0 { result.timeline.last_lift().frames >= 1 }
 
   // Each stroke has its own pace. With no set pauses, each move's frames are in proportion to its
   // unhurried time.
@@ -69,9 +64,9 @@ pub fn make(take page: Page, gap: F64, frames: u32, lift: Size? = none) -> Plan 
 
   claim if lift is none or result.strokes.size < 2 {
     timeline.is_in_proportion(
-      result.slots,
+      result.timeline.slots,
       frames,
-      move_times(page.pieces, result.strokes, result.paces),
+      move_times(page.pieces, result.strokes, result.paces).by_move(),
     )
   }
 
@@ -81,43 +76,38 @@ pub fn make(take page: Page, gap: F64, frames: u32, lift: Size? = none) -> Plan 
   // The pause is the same between any two strokes. It's the one that was asked for, unless that
   // would take the whole running time. The other moves share the rest.
   claim if lift is some(asked) and result.strokes.size >= 2 {
-    (pauses, pause) = (result.strokes.size - 1, result.lift_before(1).frames)
-    timeline.has_pauses_of(result.slots, pause)
+    (pauses, pause) = (result.strokes.size - 1, result.timeline.lift_before(1).frames)
+    timeline.has_pauses_of(result.timeline.slots, pause)
       and (if pauses * asked < frames { pause == asked } else { pause <= asked })
       and timeline.is_in_proportion(
-        timeline.other_moves(result.slots),
+        timeline.other_moves(result.timeline.slots),
         frames - pauses * pause,
-        timeline.other_moves(move_times(page.pieces, result.strokes, result.paces)),
+        timeline.other_moves(move_times(page.pieces, result.strokes, result.paces).by_move()),
       )
   }
 
   // Pauses only cost a move its one frame if they fit as they were asked for, but leave too few.
-  claim if lift is some(asked) and asked >= 1 and frames >= result.slots.size {
+  claim if lift is some(asked) and asked >= 1 and frames >= result.timeline.slots.size {
     0 < frames - (result.strokes.size - 1) * asked < result.strokes.size + 2
-      or every slot in result.slots { slot.frames >= 1 }
+      or every slot in result.timeline.slots { slot.frames >= 1 }
   }
 
   partners = pairing.pair_ends(find_ends(page.pieces, gap))
   ordered = strokes_in_order(page.pieces, partners)
   paces = ordered.map(stroke => pace.along(geometry.flatten(stroke.spans(page.pieces))))
   times = move_times(page.pieces, ordered, paces)
-  slots = match lift {
-    some(asked) if ordered.size >= 2 => timeline.share_with_pauses(frames, times, asked)
-    else => timeline.share(frames, times)
-  }
-
-  Plan { page, strokes: ordered, paces, slots }
+  Plan { page, strokes: ordered, paces, timeline: Timeline(frames, times, lift) }
 }
 
-// How long each lift and each stroke would take unhurried, in the order of a plan's slots.
-fn move_times(pieces: [Piece], ordered: [Stroke], paces: [Pace]) -> List<Time> {
+fn move_times(pieces: [Piece], ordered: [Stroke], paces: [Pace]) -> Times {
   require paces.size == ordered.size
-  claim result.size == 2 * ordered.size + 1
-  claim every at, one in paces { result[2 * at + 1] == one.step_times.sum() }
+  claim result.strokes.size == ordered.size
+  claim every at, one in paces { result.strokes[at] == one.step_times.sum() }
 
-  List.filled_by(2 * ordered.size + 1, move => {
-    if move % 2 == 1 { paces[move / 2].time() } else { lift_time(pieces, ordered, move / 2) }
-  })
+  Times {
+    lifts: List.filled_by(ordered.size + 1, next => lift_time(pieces, ordered, next)),
+    strokes: paces.map(one => one.time()),
+  }
 }
 
 fn lift_time(pieces: [Piece], ordered: [Stroke], next: Size) -> Time {

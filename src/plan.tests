@@ -52,9 +52,9 @@ test "a loop starts at a corner in preference to a smooth join that's higher" {
 
 test "a long stroke gets more frames than a short one, and a long lift than a short one" {
   plan = plan_for("line 0,0 100,0\nline 100,5 90,5\nline 10,5 0,5", frames: 300)
-  expect plan.slot_of(0).frames > 3 * plan.slot_of(1).frames
-  expect plan.lift_before(2).frames > 2 * plan.lift_before(1).frames
-  expect plan.last_lift().end() == 300
+  expect plan.timeline.slot_of(0).frames > 3 * plan.timeline.slot_of(1).frames
+  expect plan.timeline.lift_before(2).frames > 2 * plan.timeline.lift_before(1).frames
+  expect plan.timeline.last_lift().end() == 300
 }
 
 test "a spiral that dwindles to nothing is one stroke" {
@@ -73,7 +73,8 @@ test "a fine zigzag is drawn at no more than half a long straight line's speed" 
   zigzag = List.filled_by(200, at => "line {corners[at]} {corners[at + 1]}")
   plan = plan_for("line 0,100 1000,100\n" + zigzag.join("\n"), frames: 1800)
   expect plan.strokes.map(stroke => stroke.entries.size) == [1, 200]
-  expect 905 / F64(plan.slot_of(1).frames) <= 1000 / F64(plan.slot_of(0).frames) / 2
+  expect 905 / F64(plan.timeline.slot_of(1).frames)
+    <= 1000 / F64(plan.timeline.slot_of(0).frames) / 2
 }
 
 test "shuffling and reversing the pieces changes nothing" (
@@ -86,7 +87,7 @@ test "shuffling and reversing the pieces changes nothing" (
   rng.shuffle(edit heap)
   other = plan_for(heap.map(shape => write(shape, rng.below(2) == 0)).join("\n"))
 
-  expect one.slots == other.slots
+  expect one.timeline.slots == other.timeline.slots
   expect one.strokes.map(stroke => stroke.spans(one.page.pieces))
     == other.strokes.map(stroke => stroke.spans(other.page.pieces))
 }

@@ -29,18 +29,18 @@ pub fn render(plan: Plan, style: Style) -> Text {
   var last_end: Point? = none
   for index, stroke in plan.strokes {
     path = track.along(stroke.spans(plan.page.pieces))
-    slot = plan.slot_of(index)
+    slot = plan.timeline.slot_of(index)
     keyframes = keyframes_on(path, plan.paces[index], slot)
     svg.add(ink(index, path, keyframes, slot, style.fps))
-    pen_moves.add(lift(last_end, path.points[0], plan.lift_before(index), style.fps))
+    pen_moves.add(lift(last_end, path.points[0], plan.timeline.lift_before(index), style.fps))
     pen_moves.add(follow_ink(path, keyframes, slot, style.fps))
     last_end = path.points.last()
   }
 
-  pen_moves.add(lift(last_end, none, plan.last_lift(), style.fps))
+  pen_moves.add(lift(last_end, none, plan.timeline.last_lift(), style.fps))
   svg.add("</g>\n<g id=\"pen\" opacity=\"0\">\n")
   svg.add(pen_picture(style.ink))
-  svg.add(fades(plan.lift_before(0), plan.last_lift(), style.fps))
+  svg.add(fades(plan.timeline.lift_before(0), plan.timeline.last_lift(), style.fps))
   svg.add(pen_moves)
   svg.add("</g>\n</svg>\n")
   svg

@@ -305,7 +305,7 @@ test "the ink keeps to the plan's frames, and the pen is on its end, or raised i
   (drawing, film) =
     film_of([first] + rest.first_items(8), seed, u32(extra_frames) + 1, fps, each(none, pause))
   expect film.paths.size == drawing.strokes.size
-  for move, slot in drawing.slots {
+  for move, slot in drawing.timeline.slots {
     if slot.frames == 0 { continue }
     (begin, end) = (slot.first * 1_000_000 / fps, slot.end() * 1_000_000 / fps)
     (done, is_lift) = (move / 2, move % 2 == 0)
@@ -315,7 +315,7 @@ test "the ink keeps to the plan's frames, and the pen is on its end, or raised i
       expect ink[..done].all(share => share == 1)
       expect ink[done + Int(not is_lift)..].all(share => share == 0)
       expect film.opacity_at(now) == 1
-        or (move == 0 or move == drawing.slots.size - 1) and film.opacity_at(now) > 0
+        or (move == 0 or move == drawing.timeline.slots.size - 1) and film.opacity_at(now) > 0
       if is_lift {
         expect film.height_at(now) > 3
         continue
@@ -404,7 +404,7 @@ test "each path's ink grows at its own stroke's pace" (first: Shape, rest: List<
   (drawing, film) = film_of([first] + rest.first_items(8), seed, 300, 30)
   for at, path in film.paths {
     dashes = path.dashes else continue
-    keyframes = drawing.paces[at].keyframes(drawing.slot_of(at).frames)
+    keyframes = drawing.paces[at].keyframes(drawing.timeline.slot_of(at).frames)
     written = track.along(drawing.strokes[at].spans(drawing.page.pieces))
     expect dashes.keys.map(((time, dash)) => (time, dash.x))
       == keyframes.map(one => (F64(one.time) / 1e6, F64(written.share_at(one.ink)) / 1e6))
@@ -455,7 +455,7 @@ test "the pen and the ink's end are where the pace has got to, however a browser
     motion = film.motions[2 * at + 1]
     route = motion.track else panic("the pen follows the path")
     spans = drawing.strokes[at].spans(drawing.page.pieces)
-    for key, keyframe in drawing.paces[at].keyframes(drawing.slot_of(at).frames) {
+    for key, keyframe in drawing.paces[at].keyframes(drawing.timeline.slot_of(at).frames) {
       due = player.point_along(spans, F64(keyframe.ink) / 1e6)
       seen = player.points_along(path.spans, dashes.keys[key].1.x)
         + player.points_along(route, motion.animation.keys[key].1.x)

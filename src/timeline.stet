@@ -1,10 +1,75 @@
 // Shares the running time out in whole frames.
+//
+// The pen's moves are a lift, and then a stroke and a lift for each stroke. The first lift is its
+// arrival, the last is its exit, and the others are the pauses.
 import ./pace { Time }
 
 // A run of frames. The first frame of the animation is number 0.
 pub data Slot { first: Size, frames: Size }
 
 pub fn Slot.end(self) -> Size { @first + @frames }
+
+// How long each move would take unhurried.
+pub data Times { lifts: List<Time>, strokes: List<Time> } where lifts.size == strokes.size + 1
+
+// The claims put the moves in order for themselves.
+pub spec fn Times.by_move(self) -> [Int] {
+  range_list(0, 2 * @strokes.size + 1).map(move => {
+    if move % 2 == 0 { @lifts[move / 2] } else { @strokes[move / 2] }
+  })
+}
+
+fn Times.in_order(self) -> List<Time> {
+  claim result == @by_move()
+
+  var moves: List<Time> = [@lifts[0]]
+  for at, time in @strokes {
+    moves.push(time)
+    moves.push(@lifts[at + 1])
+  }
+
+  moves
+}
+
+// The times of the arrival, each stroke and the exit.
+fn Times.without_pauses(self) -> List<Time> {
+  claim result == other_moves(@by_move())
+
+  [@lifts[0]] + @strokes + [@lifts[@strokes.size]]
+}
+
+// How many moves aren't pauses.
+fn other_move_count(strokes: Size) -> Int { strokes + 2 }
+
+pub data Timeline {
+  slots: List<Slot>,              // one for each move, in order
+  frames_needed: i128,            // for no pause to be shortened, and no move to be instant
+  shortened_pause: Size? = none,  // its frames, if that's fewer than were asked for
+}
+
+// `lift` is how many frames each pause should take. Without it, they're shared as other moves are.
+pub fn Timeline.new(frames: u32, times: Times, lift: Size?) -> Timeline {
+  strokes = times.strokes.size
+  if lift is some(asked) and strokes >= 2 {
+    pause = pause_within(frames, strokes, asked)
+    return Timeline {
+      slots: share_with_pauses(frames, times, asked),
+      frames_needed: i128(strokes - 1) * asked + other_move_count(strokes),
+      shortened_pause: if pause < asked { pause } else { none },
+    }
+  }
+
+  moves = times.in_order()
+  Timeline { slots: share(frames, moves), frames_needed: moves.size }
+}
+
+pub fn Timeline.lift_before(self, stroke: Size) -> Slot { @slots[2 * stroke] }
+
+pub fn Timeline.slot_of(self, stroke: Size) -> Slot { @slots[2 * stroke + 1] }
+
+pub fn Timeline.last_lift(self) -> Slot { @slots[@slots.size - 1] }
+
+pub fn Timeline.has_instant_move(self) -> Bool { @slots.any(slot => slot.frames == 0) }
 
 // Whether each slot starts just as the one before it ends, with the first at frame 0.
 pub spec fn is_back_to_back(slots: [Slot]) -> Bool {
@@ -25,7 +90,7 @@ pub spec fn is_in_proportion(slots: [Slot], frames: Int, times: [Int]) -> Bool {
 
 // Gives each move one frame, if there are enough, and shares the rest by the time that each would
 // take unhurried. Rounding the running total, and not each share, keeps errors from adding up.
-pub fn share(frames: u32, times: [Time]) -> List<Slot> {
+fn share(frames: u32, times: [Time]) -> List<Slot> {
   require times.size > 0
   claim result.size == times.size and is_back_to_back(result)
   claim result.sum(slot => slot.frames) == frames
@@ -95,25 +160,24 @@ pub spec fn other_moves<T: Exact>(moves: [T]) -> [T] {
   range_list(0, moves.size / 2 + 2).map(at => moves[min(max(2 * at - 1, 0), moves.size - 1)])
 }
 
-// `times` has a lift, and then a stroke and a lift for each stroke. Each lift between two strokes
-// is a pause of `asked` frames, if they fit. The arrival, the strokes and the exit share the rest.
-pub fn share_with_pauses(frames: u32, times: [Time], asked: Size) -> List<Slot> {
-  require times.size >= 5 and times.size % 2 == 1
-  claim result.size == times.size and is_back_to_back(result)
+// Each pause takes `asked` frames, if they fit. The other moves share the rest.
+fn share_with_pauses(frames: u32, times: Times, asked: Size) -> List<Slot> {
+  require times.strokes.size >= 2
+  claim result.size == 2 * times.strokes.size + 1 and is_back_to_back(result)
   claim result.sum(slot => slot.frames) == frames
   claim if frames > 0 { result[result.size - 1].frames >= 1 }
 
-  spec given = pause_within(frames, times.size / 2, asked)
-  spec rest = frames - (times.size / 2 - 1) * given
+  spec given = pause_within(frames, times.strokes.size, asked)
+  spec rest = frames - (times.strokes.size - 1) * given
   claim has_pauses_of(result, given)
-  claim is_in_proportion(other_moves(result), rest, other_moves(times))
-  claim if given >= 1 and rest >= times.size / 2 + 2 {
+  claim is_in_proportion(other_moves(result), rest, other_moves(times.by_move()))
+  claim if given >= 1 and rest >= times.strokes.size + 2 {
     every slot in result { slot.frames >= 1 }
   }
 
-  strokes = times.size / 2
+  strokes = times.strokes.size
   pause = pause_within(frames, strokes, asked)
-  shares = share(u32(frames - (strokes - 1) * pause), without_pauses(times))
+  shares = share(u32(frames - (strokes - 1) * pause), times.without_pauses())
   var slots = List<Slot>(), paused = 0
   for at, slot in shares {
     invariant slots.size == at + pauses_among(at, strokes) and is_back_to_back(slots)
@@ -151,14 +215,7 @@ fn pause_within(frames: u32, strokes: Size, asked: Size) -> Size {
   claim result <= asked and (strokes - 1) * result <= max(frames - 1, 0)
 
   if i128(strokes - 1) * asked < frames { return asked }
-  max(frames - (strokes + 2), 0) / (strokes - 1)
-}
-
-// The times of the arrival, each stroke and the exit.
-fn without_pauses(times: [Time]) -> List<Time> {
-  claim result == other_moves(times)
-
-  [times[0]] + List.filled_by(times.size / 2, at => times[2 * at + 1]) + [times[times.size - 1]]
+  max(frames - other_move_count(strokes), 0) / (strokes - 1)
 }
 
 // Two shares that are each less than a frame from their due can't be two frames out of order.

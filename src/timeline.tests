@@ -29,12 +29,15 @@ test "a share can be all but a whole frame over its due" {
 }
 
 // Three strokes, with a short lift and a long one between them.
+fn three_strokes() -> Times { Times { lifts: [1, 1, 900, 2], strokes: [4, 2, 1] } }
+
 fn paused_lengths(frames: u32, asked: Size) -> List<Size> {
-  share_with_pauses(frames, [1, 4, 1, 2, 900, 1, 2], asked).map(slot => slot.frames)
+  share_with_pauses(frames, three_strokes(), asked).map(slot => slot.frames)
 }
 
 test "each pause is as long as was asked, and the other moves share the rest" {
-  expect share_with_pauses(34, [1, 9, 5, 2, 1], 30).map(slot => (slot.first, slot.frames))
+  times = Times { lifts: [1, 5, 1], strokes: [9, 2] }
+  expect share_with_pauses(34, times, 30).map(slot => (slot.first, slot.frames))
     == [(0, 1), (1, 1), (2, 30), (32, 1), (33, 1)]
   expect paused_lengths(119, 7) == [11, 41, 7, 21, 7, 11, 21]
 }
@@ -51,4 +54,13 @@ test "pauses that don't fit are shortened alike, to leave a frame for each other
   expect paused_lengths(7, asked) == [1, 1, 1, 1, 1, 1, 1]
   expect paused_lengths(6, asked) == [1, 1, 0, 1, 0, 1, 2]
   expect paused_lengths(1, asked) == [0, 0, 0, 0, 0, 0, 1]
+}
+
+test "a timeline is hurried just if it has fewer frames than it says that it needs" {
+  (frames, lift) = (each(1..30), each(none, 1, 2, 10))
+  made = Timeline(u32(frames), three_strokes(), lift)
+  pause = made.lift_before(1).frames
+  expect made.shortened_pause == if pause < (lift else 0) { pause } else { none }
+  expect (made.has_instant_move() or made.shortened_pause is not none)
+    == (frames < made.frames_needed)
 }
