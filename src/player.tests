@@ -1,6 +1,9 @@
 // Reads an SVG back, so that tests can see what it shows without a browser. It knows just the
 // elements that svg.stet writes, one on each line. test/play.py asks a real browser.
-import ./geometry { Bounds, Point, Span, point }
+//
+// A path has to be all straight lines, for the reason that track.stet gives. `read_path` accepts
+// nothing else, so a curve would fail every test that reads an SVG.
+import ./geometry { Bounds, Point, point }
 
 // Times are in microseconds. Each key is a share of the duration, and the value then.
 pub data Animation { begin: Int, end: Int, keys: List<(F64, Point)> }
@@ -15,10 +18,10 @@ fn Animation.value_at(self, now: Int) -> Point {
   geometry.between(from, to, (share - from_time) / (to_time - from_time))
 }
 
-pub data Trail { spans: List<Span>, shown_at: Int? = none, dashes: Animation? = none }
+pub data Trail { points: List<Point>, shown_at: Int? = none, dashes: Animation? = none }
 
 // With a track, the values are shares of its length. Otherwise they're positions.
-pub data Motion { animation: Animation, track: List<Span>?, is_kept: Bool }
+pub data Motion { animation: Animation, track: List<Point>?, is_kept: Bool }
 
 pub data Film {
   paths: List<Trail> = [],
@@ -32,7 +35,7 @@ pub fn read(svg: Str) -> Film {
   for line in svg.lines() {
     if line.starts_with("<path ") {
       expect attribute(line, "pathLength") == "1"
-      film.paths.push(Trail { spans: read_path(attribute(line, "d")) })
+      film.paths.push(Trail { points: read_path(attribute(line, "d")) })
     } else if line.starts_with(`<set attributeName="visibility" to="visible" `) {
       expect not line.contains(" dur=") and not line.contains(" end=")
       film.paths[film.paths.size - 1].shown_at = microseconds(line, "begin")
@@ -99,7 +102,7 @@ pub fn Film.pen_at(self, now: Int) -> Point {
   motion = @motions.last_where(one => one.animation.begin <= now) else return point(0, 0)
   if not motion.animation.is_on(now) and not motion.is_kept { return point(0, 0) }
   value = motion.animation.value_at(now)
-  if motion.track is some(spans) { point_along(spans, value.x) } else { value }
+  if motion.track is some(points) { point_along(points, value.x) } else { value }
 }
 
 pub fn Film.height_at(self, now: Int) -> F64 {
@@ -112,8 +115,7 @@ pub fn Film.opacity_at(self, now: Int) -> F64 {
 
 pub fn Film.end(self) -> Int { @motions.map(motion => motion.animation.end).max() else 0 }
 
-pub fn point_along(spans: [Span], share: F64) -> Point {
-  points = geometry.flatten(spans)
+pub fn point_along(points: [Point], share: F64) -> Point {
   var left = share * geometry.polyline_length(points)
   for at in 1..points.size {
     chord = geometry.distance(points[at - 1], points[at])
@@ -125,13 +127,6 @@ pub fn point_along(spans: [Span], share: F64) -> Point {
   }
 
   points[points.size - 1]
-}
-
-// A browser cuts corners as it measures a curve, and not always by the same amount. So this
-// returns both extremes: the point by each span's true length, and by its chord.
-pub fn points_along(spans: [Span], share: F64) -> List<Point> {
-  chords = spans.map(span => Span.line(span.start, span.end))
-  [point_along(spans, share), point_along(chords, share)]
 }
 
 // A browser ignores an animation that breaks one of these rules.
@@ -178,20 +173,10 @@ fn read_point(text: Str) -> Point {
   point(read_number(x), read_number(y))
 }
 
-fn read_path(data: Str) -> List<Span> {
-  commands = data.replace("L", ";L").replace("C", ";C").split(';').list()
-  var pen = read_point(commands[0].strip_prefix("M") else panic("a path starts with a move"))
-  var spans = List<Span>()
-  for command in commands[1..] {
-    span = match (command[0], command[1..].words().map(read_point)) {
-      ('L', [end]) => Span.line(pen, end)
-      ('C', [start_handle, end_handle, end]) => Span { start: pen, start_handle, end_handle, end }
-      else => panic("a path has only lines and curves")
-    }
-
-    spans.push(span)
-    pen = span.end
-  }
-
-  spans
+fn read_path(data: Str) -> List<Point> {
+  corners = data.strip_prefix("M") else panic("a path starts with a move")
+  expect corners.bytes.all(byte => byte.is_digit() or byte is 'L' | ',' | '.' | '-')
+  points = corners.split('L').map(read_point)
+  expect points.size >= 2
+  points
 }

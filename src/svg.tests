@@ -1,3 +1,5 @@
+// Most of these tests read the SVG back with player.tests, which only accepts straight lines. What
+// they compare it with is either the plan, or the design as shapes.tests works it out for itself.
 import random
 import ./design
 import ./geometry { Bounds, Span }
@@ -19,6 +21,17 @@ test "a stroke is one path of straight lines, with its gaps closed" {
   ]
 
   expect path_data(track.along(spans)) == "M0,0L1,2L1.15,2.05L1.2,2.2L4,6L-0.5,6"
+}
+
+// A browser measures a curve differently for the ink and for the pen, so the two would drift apart.
+test "every kind of curve is written as straight lines, both for the ink and for the pen" {
+  svg = svg_for(
+    each("curve 0,0 5,8 9,0", "curve 0,0 1,8 7,-8 9,0", "arc 0,0 5 9 99", "circle 0,0 5"),
+    30,
+  )
+  film = player.read(svg)
+  [path] = film.paths else panic("it's one piece")
+  expect path.points.size > 20 and film.motions[1].track == path.points
 }
 
 test "one slot starts exactly when the last one ends" {
@@ -93,13 +106,15 @@ fn mismatch(a: Span, b: Span) -> F64 {
     else panic("there are four")
 }
 
-// Whether these lines follow the span from end to end, so closely that they look as smooth. Their
-// ends are written to a hundredth, and a tenth of a pixel is 0.03 at 3840×2160.
-fn traces(lines: [Span], span: Span) -> Bool {
-  for at, line in reverse lines {
+// Whether lines through these points follow the span from end to end, so closely that they look as
+// smooth. The points are written to a hundredth, and a tenth of a pixel is 0.03 at 3840×2160.
+fn traces(points: [Point], span: Span) -> Bool {
+  lines = points.size - 1
+  for at in reverse 0..lines {
     for (share, slack) in [(1.0, 0.008), (0.5, 0.03), (0.0, 0.008)] {
-      due = span.at((F64(at) + share) / F64(lines.size))
-      if not line.is_line() or geometry.distance(line.at(share), due) > slack { return false }
+      due = span.at((F64(at) + share) / F64(lines))
+      drawn = geometry.between(points[at], points[at + 1], share)
+      if geometry.distance(drawn, due) > slack { return false }
     }
   }
 
@@ -108,37 +123,38 @@ fn traces(lines: [Span], span: Span) -> Bool {
 
 fn as_written(at: Point) -> Point { at.map(coordinate => coordinate.round_to(2)) }
 
-// Reads each path back from the SVG, with a curve in place of each run of lines that traces one.
-fn paths_for(text: Str, frames: u32) -> List<List<Span>> {
-  drawing = plan_for(text, frames)
-  paths = player.read(render(drawing, style_at(10))).paths
-  List.filled_by(paths.size, index => {
-    lines = paths[index].spans
-    var spans = List<Span>(), next = 0
-    for span in drawing.strokes[index].spans(drawing.page.pieces) {
-      if lines[next].start != as_written(span.start) {
-        spans.push(lines[next])  // It crosses a gap.
-        next += 1
-      }
-
-      var end = next + 1
-      while not traces(lines[next..end], span) {
-        expect end < lines.size
-        end += 1
-      }
-
-      spans.push(Span {
-        start: as_written(span.start),
-        start_handle: as_written(span.start_handle),
-        end_handle: as_written(span.end_handle),
-        end: as_written(span.end),
-      })
-
-      next = end
+// Expects a path to trace these spans in turn, and to have nothing else but one line across each
+// gap between two of them.
+fn expect_path(points: [Point], spans: [Span]) {
+  var pen = 0
+  for span in spans {
+    if pen > 0 and points[pen] != as_written(span.start) {
+      expect 0 < geometry.distance(points[pen], points[pen + 1]) < 4.02
+      pen += 1
     }
 
-    spans + lines[next..]
-  })
+    var end = pen + 1
+    while not traces(points[pen..=end], span) {
+      end += 1
+      expect end < points.size
+    }
+
+    pen = end
+  }
+
+  expect pen == points.size - 1
+}
+
+// Returns each stroke's spans from the plan, since the SVG's lines don't say where one piece ends
+// and the next starts. First it expects the SVG's paths to trace just those, so what a test then
+// finds about the spans holds for the paths too.
+fn spans_traced_by_svg(text: Str, frames: u32) -> List<List<Span>> {
+  drawing = plan_for(text, frames)
+  planned = drawing.strokes.map(stroke => stroke.spans(drawing.page.pieces))
+  paths = player.read(render(drawing, style_at(10))).paths
+  expect paths.size == planned.size
+  for at, path in paths { expect_path(path.points, planned[at]) }
+  planned
 }
 
 // Moves each shape by up to `wobble`, so that ends nearly touch, and there are gaps to close.
@@ -155,23 +171,15 @@ test "the paths draw every piece once, and nothing else but the gaps between the
 ) {
   heap = scattered([first] + rest.first_items(12), each(0.0, 0.01), seed)
   text = heap.map(((shape, shift)) => shapes.write(shape, false, shift)).join("\n")
-  var unmatched = List<(Span, Bool)>()
-  for spans in paths_for(text, u32(frames) + 1) {
-    for at, span in spans { unmatched.push((span, 0 < at < spans.size - 1)) }
-  }
-
+  var unmatched = spans_traced_by_svg(text, u32(frames) + 1).flat_map(spans => spans)
   for due in shapes.on_page(heap.flat_map(((shape, shift)) => shapes.spans_of(shape, shift))) {
-    errors = unmatched.map(((span, _)) => min(mismatch(span, due), mismatch(span.reversed(), due)))
+    errors = unmatched.map(span => min(mismatch(span, due), mismatch(span.reversed(), due)))
     nearest = errors.find_min_by(error => error) else panic("a piece isn't drawn")
-    expect errors[nearest] < 0.02  // Coordinates are written to a hundredth.
+    expect errors[nearest] < 0.001
     _ = unmatched.remove(nearest)
   }
 
-  for (span, is_between_pieces) in unmatched {
-    expect is_between_pieces
-      and span.is_line()
-      and 0 < geometry.distance(span.start, span.end) < 4.02
-  }
+  expect unmatched.is_empty()
 }
 
 fn is_inside(inner: Bounds, outer: Bounds) -> Bool {
@@ -187,7 +195,7 @@ test "in a window of any shape, the paper reaches every edge, and all the ink is
   down: Stretch,
 ) {
   svg = svg_for(([first] + rest.first_items(4)).map(one => shapes.write(one, false)).join("\n"), 9)
-  drawn = Bounds.around(player.read(svg).paths.flat_map(path => geometry.flatten(path.spans)))
+  drawn = Bounds.around(player.read(svg).paths.flat_map(path => path.points))
   for window in [point(F64(across), F64(down)), point(20, 1), point(1, 20)] {
     seen = player.seen_in(svg, window)
     expect is_inside(seen, player.paper(svg))
@@ -205,9 +213,10 @@ fn leaves(span: Span) -> Point {
 fn degrees_apart(a: Point, b: Point) -> F64 { a.cross(b).abs().atan2(a.dot(b)).to_degrees() }
 
 fn Tip.does_as_well(self, other: Tip) -> Bool {
-  // Directions are compared to a hundredth of a degree, and read back from rounded coordinates.
+  // Directions are compared to a hundredth of a degree, so each of the two angles can be that far
+  // off.
   @partner_leaves is some(joined)
-    and degrees_apart(@leaves, joined) > degrees_apart(@leaves, other.leaves) - 0.05
+    and degrees_apart(@leaves, joined) > degrees_apart(@leaves, other.leaves) - 0.021
 }
 
 test "in the paths, pieces that meet are joined, and the straightest pair first" (
@@ -227,7 +236,7 @@ test "in the paths, pieces that meet are joined, and the straightest pair first"
   text = (lines + others.map(shape => shapes.write(shape, false))).join("\n")
 
   var tips = List<Tip>()
-  for spans in paths_for(text, 100) {
+  for spans in spans_traced_by_svg(text, 100) {
     if leaves(spans[0]) == point(0, 0) { continue }  // A dot joins nothing.
     is_closed = spans[0].start == spans[spans.size - 1].end
     for at, span in spans {
@@ -321,21 +330,19 @@ test "the ink keeps to the plan's frames, and the pen is on its end, or raised i
         continue
       }
 
-      spans = film.paths[done].spans
-      expect 0 < ink[done]
-        and (ink[done] < 1 or geometry.polyline_length(geometry.flatten(spans)) == 0)
-      expect geometry.distance(film.pen_at(now), player.point_along(spans, ink[done])) < 0.01
+      points = film.paths[done].points
+      expect 0 < ink[done] and (ink[done] < 1 or geometry.polyline_length(points) == 0)
+      expect geometry.distance(film.pen_at(now), player.point_along(points, ink[done])) < 0.01
       expect film.height_at(now) == 0
     }
 
     // A lift leaves the paper where one stroke ends, and lands where the next starts.
     if is_lift and done > 0 {
-      expect film.pen_at(begin) == player.point_along(film.paths[done - 1].spans, 2)
-        and film.height_at(begin) == 0
+      expect film.pen_at(begin) == film.paths[done - 1].points.last() and film.height_at(begin) == 0
     }
 
     if is_lift and done < film.paths.size {
-      expect geometry.distance(film.pen_at(end - 1), film.paths[done].spans[0].start) < 2
+      expect geometry.distance(film.pen_at(end - 1), film.paths[done].points[0]) < 2
       expect film.height_at(end - 1) < 0.1
     }
   }
@@ -355,7 +362,7 @@ test "a set pause comes between any two paths, which are just those that are dra
   (_, usual) = film_of(heap, seed, 100, fps)
   count = usual.paths.size
   (_, film) = film_of(heap, seed, u32((count - 1) * pause + count + 2 + extra_frames), fps, pause)
-  expect film.paths.map(path => path.spans) == usual.paths.map(path => path.spans)
+  expect film.paths.map(path => path.points) == usual.paths.map(path => path.points)
   expect film.motions.size == 2 * count + 1
 
   for next in 1..count {
@@ -396,7 +403,7 @@ test "the pen in the SVG slows at a corner" (
   })
 
   (_, at_corner) =
-    steps.min_by(((at, _)) => geometry.distance(at, path.spans[0].end)) else panic("it has frames")
+    steps.min_by(((at, _)) => geometry.distance(at, path.points[1])) else panic("it has frames")
   expect steps.any(((_, step)) => step > 2 * at_corner)
 }
 
@@ -438,7 +445,7 @@ fn Run.pieces(self, start: Point) -> (List<Text>, Point) {
   }
 }
 
-test "the pen and the ink's end are where the pace has got to, however a browser measures curves" (
+test "the pen and the ink's end are where the pace has got to, all along a long stroke" (
   runs: List<Run>,
 ) {
   var lines: List<Text> = ["line -500,-500 -500,0", "line -500,0 0,0"], pen = point(0, 0)
@@ -454,12 +461,14 @@ test "the pen and the ink's end are where the pace has got to, however a browser
     dashes = path.dashes else continue
     motion = film.motions[2 * at + 1]
     route = motion.track else panic("the pen follows the path")
-    spans = drawing.strokes[at].spans(drawing.page.pieces)
+    planned = geometry.flatten(drawing.strokes[at].spans(drawing.page.pieces))
     for key, keyframe in drawing.paces[at].keyframes(drawing.timeline.slot_of(at).frames) {
-      due = player.point_along(spans, F64(keyframe.ink) / 1e6)
-      seen = player.points_along(path.spans, dashes.keys[key].1.x)
-        + player.points_along(route, motion.animation.keys[key].1.x)
-      expect seen.all(one => geometry.distance(one, due) < 0.5)  // The usual ink is 4 wide.
+      due = player.point_along(planned, F64(keyframe.ink) / 1e6)
+      ink_end = player.point_along(path.points, dashes.keys[key].1.x)
+      tip = player.point_along(route, motion.animation.keys[key].1.x)
+
+      // The usual ink is 4 wide.
+      expect [ink_end, tip].all(one => geometry.distance(one, due) < 0.5)
     }
   }
 }
