@@ -23,10 +23,15 @@ pub data BadLine { line_number: Int, problem: Problem }
 pub const largest_number = 1e300
 const separators = ascii_set(" \t,")
 
+// Drops any byte order mark, and ends every line with LF, whether it had LF, CR LF or CR alone.
+pub fn plain_text(source: Str) -> Text {
+  source.trim_prefix("\u{feff}").replace("\r\n", "\n").replace("\r", "\n")
+}
+
 pub fn parse(text: Str) -> List<Piece> {
   var pieces = List<Piece>()
-  with_line_feeds = text.trim_prefix("\u{feff}").replace("\r\n", "\n").replace("\r", "\n")
-  for index, line in with_line_feeds.lines() {
+  plain = plain_text(text)
+  for index, line in plain.lines() {
     line_number = index + 1
     (content, _comment) = line.cut('#')
     words = content.split_in(separators).filter(word => not word.is_empty())

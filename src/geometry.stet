@@ -7,6 +7,10 @@ pub fn point(x: F64, y: F64) -> Point { vec2(x, y) }
 
 pub fn distance(a: Point, b: Point) -> F64 { (b - a).length() }
 
+// This is for a design's own units, which can be too large or too small to square. Its last digit
+// can differ from that of `distance`, so swapping one for the other could change how a tie goes.
+pub fn distance_at_any_scale(a: Point, b: Point) -> F64 { (b.x - a.x).hypot(b.y - a.y) }
+
 // Returns exactly `a` if both points are the same, so a dot never grows by rounding.
 pub fn between(a: Point, b: Point, share: F64) -> Point { a + (b - a) * share }
 
@@ -14,9 +18,15 @@ pub fn between(a: Point, b: Point, share: F64) -> Point { a + (b - a) * share }
 // two equal ones to different sides of a half.
 pub fn nearest_step(steps: F64) -> F64 { steps.round_to(3).round() }
 
-pub fn polyline_length(points: [Point]) -> F64 {
+pub fn polyline_length(points: [Point]) -> F64 { length_by(points, distance) }
+
+pub fn polyline_length_at_any_scale(points: [Point]) -> F64 {
+  length_by(points, distance_at_any_scale)
+}
+
+fn length_by(points: [Point], measure: fn(Point, Point) -> F64) -> F64 {
   var length = 0.0
-  for at in 1..points.size { length += distance(points[at - 1], points[at]) }
+  for at in 1..points.size { length += measure(points[at - 1], points[at]) }
   length
 }
 
@@ -144,8 +154,8 @@ pub fn flatten(spans: [Span]) -> List<Point> {
   points
 }
 
-// In degrees. A span that's any shorter would have no clear direction.
-const least_sweep = 0.001
+// A span that's any shorter would have no clear direction.
+const least_sweep_degrees = 0.001
 
 // Returns part of a circle. Angles are in degrees, clockwise from three o'clock.
 //
@@ -157,13 +167,15 @@ pub fn arc(center: Point, radius: F64, from: F64, sweep: F64) -> List<Span> {
   start = from.floor_mod(360.0)
   end = start + sweep
   quarters = List.filled_by(8, quarter => 90 * F64(quarter))
-  cuts = [start] + quarters.filter(at => start + least_sweep < at < end - least_sweep) + [end]
+  cuts = [start]
+    + quarters.filter(at => start + least_sweep_degrees < at < end - least_sweep_degrees)
+    + [end]
   List.filled_by(cuts.size - 1, at => arc_span(center, radius, cuts[at], cuts[at + 1]))
 }
 
 fn arc_span(center: Point, radius: F64, from: F64, to: F64) -> Span {
   handle = radius * 4.0 / 3.0 * ((to - from).to_radians() / 4.0).tan()
-  (outward_at_start, outward_at_end) = (direction(from), direction(to))
+  (outward_at_start, outward_at_end) = (unrounded_direction(from), unrounded_direction(to))
   (start, end) = (center + outward_at_start * radius, center + outward_at_end * radius)
   Span {
     start,
@@ -173,7 +185,14 @@ fn arc_span(center: Point, radius: F64, from: F64, to: F64) -> Span {
   }
 }
 
-fn direction(degrees: F64) -> Point {
+// Returns the cosine and the sine. At a quarter turn, the one that should be 0 may be just off it.
+// A typed arc keeps that noise, since ties between pieces are settled by their very coordinates.
+fn unrounded_direction(degrees: F64) -> Point {
   radians = degrees.floor_mod(360.0).to_radians()
   point(radians.cos(), radians.sin())
+}
+
+pub fn direction_exact_at_quarters(degrees: F64) -> Point {
+  unit = unrounded_direction(degrees)
+  if degrees.floor_mod(360.0).floor_mod(90.0) == 0 { unit.map(part => part.round()) } else { unit }
 }

@@ -15,6 +15,12 @@ test "an arc runs clockwise from three o'clock" {
   expect distance(quarter.end, point(0, 10)) < 1e-9
 }
 
+test "a direction can be exact at each quarter turn, and is otherwise left as it is" {
+  expect [0.0, 90.0, -180.0, 630.0].map(direction_exact_at_quarters)
+    == [point(1, 0), point(0, 1), point(-1, 0), point(0, -1)]
+  expect direction_exact_at_quarters(30) == unrounded_direction(30)
+}
+
 test "a quadratic curve gets halfway to its control point" {
   span = Span.quadratic(point(0, 0), point(3, 6), point(6, 0))
   expect distance(span.at(0.5), point(3, 3)) < 1e-9

@@ -17,7 +17,7 @@ pub data Bend { radii: Point, degrees: F64, is_large: Bool, is_clockwise: Bool }
 
 pub fn Arc.between(start: Point, end: Point, bend: Bend) -> Arc {
   // The work is done where the ellipse is a circle. That grows if it's too small to reach.
-  axis = direction(bend.degrees)
+  axis = geometry.direction_exact_at_quarters(bend.degrees)
   longer = bend.radii.max_abs_component()
   squeeze = bend.radii / longer
   half_chord = ((end - start) / 2.0).rotate(point(axis.x, -axis.y)).over(squeeze)
@@ -39,22 +39,17 @@ pub fn Arc.between(start: Point, end: Point, bend: Bend) -> Arc {
   }
 }
 
-// Returns the cosine and the sine, which are exact for a whole number of quarter turns.
-pub fn direction(degrees: F64) -> Point {
-  within_turn = degrees.floor_mod(360.0)
-  radians = within_turn.to_radians()
-  unit = point(radians.cos(), radians.sin())
-  if within_turn.floor_mod(90.0) == 0 { unit.map(part => part.round()) } else { unit }
-}
-
-// In radians. A span that's any shorter would have no clear direction.
-const least_sweep = 2e-5
+// A span that's any shorter would have no clear direction. It's a little over a typed arc's
+// `least_sweep_degrees`, and making them equal would change where some arcs are cut.
+const least_sweep_radians = 2e-5
 
 // As for a typed arc, there's a cut at the ellipse's top, bottom and sides, to keep its box true.
 pub fn Arc.spans(self) -> List<Span> {
   side = @onward.x.atan2(@outward.x).floor_mod(pi)
   top = @onward.y.atan2(@outward.y).floor_mod(pi)
-  cuts = [side, side + pi, top, top + pi].filter(t => least_sweep < t < @sweep - least_sweep)
+  cuts = [side, side + pi, top, top + pi].filter(
+    t => least_sweep_radians < t < @sweep - least_sweep_radians
+  )
 
   var spans = List<Span>(), from = 0.0
   for to in cuts.sorted_by(t => t) + [@sweep] {

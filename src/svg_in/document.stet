@@ -1,5 +1,6 @@
 // Reads an SVG's XML as a list of elements. It's flat, so any depth of nesting is safe.
 import scan
+import ../design
 import ./entities
 import ./mistakes { Mistake }
 import ./tags { Fault, Tag, Token }
@@ -25,8 +26,7 @@ pub fn Element.get(self, name: Str) -> Str? {
 
 // Returns the elements in the file's order, so the outer `svg` is first.
 pub fn read(source: Str) -> List<Element> {
-  with_line_feeds = source.trim_prefix("\u{feff}").replace("\r\n", "\n").replace("\r", "\n")
-  text = entities.fill_in(with_line_feeds)
+  text = entities.fill_in(design.plain_text(source))
   var input = scan.new(text), tree = Tree {}, line = 1
   while not input.is_at_end() {
     start = input.offset()

@@ -42,7 +42,7 @@ pub fn Outline.arc_to(edit self, bend: Bend, end: Point) {
 
 pub fn Outline.close(edit self) {
   if @state is :closed { return }
-  gap = segments.distance(@pen, @start)
+  gap = geometry.distance_at_any_scale(@pen, @start)
   if gap > 0 and gap < rounding_share * (gap + @segments[@first..].sum(one => one.length())) {
     last = @segments.pop() else panic("the pen has left the start")
     if last.ending_at(@start) is some(closing) { @segments.push(closing) }

@@ -53,14 +53,8 @@ pub fn Segment.has_length(self) -> Bool {
   }
 }
 
-// A shape's own units can be too large or too small to square, so this uses hypot.
-pub fn distance(a: Point, b: Point) -> F64 { (b.x - a.x).hypot(b.y - a.y) }
-
 pub fn Segment.length(self) -> F64 {
-  points = geometry.flatten(@spans())
-  var length = 0.0
-  for at in 1..points.size { length += distance(points[at - 1], points[at]) }
-  length
+  geometry.polyline_length_at_any_scale(geometry.flatten(@spans()))
 }
 
 // The same segment, with its end moved a little, or none if that leaves it no length. A line stays
@@ -77,6 +71,6 @@ pub fn Segment.ending_at(self, end: Point) -> Segment? {
   }
 
   // An arc that went a long way round, and not just from one end to the other, becomes a loop.
-  is_loop = self is :arc(arc) and @length() > 2 * distance(arc.start, arc.end)
+  is_loop = self is :arc(arc) and @length() > 2 * geometry.distance_at_any_scale(arc.start, arc.end)
   if moved.has_length() or is_loop { moved } else { none }
 }

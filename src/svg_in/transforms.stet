@@ -1,6 +1,5 @@
 // Reads a `transform` attribute, and moves points by it.
 import ../geometry { Point, point }
-import ./arcs
 import ./decimals { without_noise }
 import ./mistakes { Problem }
 import ./numbers { Numbers }
@@ -75,7 +74,7 @@ fn scaling(x: F64, y: F64) -> Transform {
 }
 
 fn rotation(degrees: F64) -> Transform {
-  across = arcs.direction(degrees)
+  across = geometry.direction_exact_at_quarters(degrees)
   Transform { ..identity, across, down: across.perpendicular() }
 }
 
