@@ -1,4 +1,4 @@
-// The parts of a shape's outline, in its own units. Each becomes one piece.
+// The parts of a shape, in its own units. Each becomes one piece.
 import ../geometry { Point, Span }
 import ./arcs { Arc, Ellipse }
 import ./transforms { Transform }

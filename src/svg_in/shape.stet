@@ -1,13 +1,13 @@
-// Turns each kind of shape into the segments of its outline.
+// Turns each kind of shape into its segments.
 import ../geometry { Point, Span, point }
 import ./arcs { Bend, Ellipse }
 import ./decimals { add_points }
 import ./document { Element }
 import ./mistakes { Problem }
 import ./numbers { Numbers, length }
-import ./outline { Outline }
 import ./path_data
 import ./segments { Segment }
+import ./tracer { Tracer }
 
 // These are named as their elements are. `lengths` lists the attributes that can have a unit.
 pub table Kind | lengths: Str {
@@ -37,12 +37,12 @@ pub fn position(element: Element, x: Str, y: Str) -> Point {
 }
 
 fn through_points(element: Element, is_closed: Bool) -> List<Segment> {
-  var input = Numbers(element.get("points") else "", :bad_points), traced = Outline()
+  var input = Numbers(element.get("points") else "", :bad_points), tracer = Tracer()
   if input.is_at_end() { return [] }
-  traced.move_to(input.point())
-  while not input.is_at_end() { traced.line_to(input.point()) }
-  if is_closed { traced.close() }
-  traced.finish()
+  tracer.move_to(input.point())
+  while not input.is_at_end() { tracer.line_to(input.point()) }
+  if is_closed { tracer.close() }
+  tracer.finish()
 }
 
 // Returns none if it isn't given, or is `auto`.
@@ -76,17 +76,17 @@ fn rectangle(element: Element) -> List<Segment> {
   inner_low = add_points(low, radii)
   inner_high = add_points(inner_low, add_points(sides, radii * -2.0))
   bend = Bend { radii, degrees: 0, is_large: false, is_clockwise: true }
-  var traced = Outline()
-  traced.move_to(point(inner_low.x, low.y))
+  var tracer = Tracer()
+  tracer.move_to(point(inner_low.x, low.y))
   for (side_end, corner_end) in [
     (point(inner_high.x, low.y), point(high.x, inner_low.y)),
     (point(high.x, inner_high.y), point(inner_high.x, high.y)),
     (point(inner_low.x, high.y), point(low.x, inner_high.y)),
     (point(low.x, inner_low.y), point(inner_low.x, low.y)),
   ] {
-    traced.line_to(side_end)
-    traced.arc_to(bend, corner_end)
+    tracer.line_to(side_end)
+    tracer.arc_to(bend, corner_end)
   }
 
-  traced.finish()
+  tracer.finish()
 }
