@@ -108,7 +108,7 @@ test "strokes that all but fit in each other never wait in a ring" (
   expect order_of(footprints).sorted() == List.filled_by(heap.size, stroke => stroke)
 }
 
-// The rules in NOTES.md, with nothing kept from one stroke to the next but the pen.
+// The rules in README.md and NOTES.md, with nothing kept from one stroke to the next but the pen.
 fn arrange_slowly(footprints: [Footprint]) -> List<Visit> {
   var visits = List<Visit>(), pen = point(0, 0)
   for _ in footprints {
