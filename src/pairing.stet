@@ -190,6 +190,7 @@ fn best_free_partner(ends: [End], index: Index, partners: [Size?], end: Size) ->
 
   var best: Size? = none
   for at, candidate in candidates {
+    // The best so far is free, touches this end, and is as good as any that has been looked at.
     invariant if best is some(found) { can_join(ends, end, found) and partners[found] is none }
     invariant every other in candidates[..at] {
       if partners[other] is none and can_join(ends, end, other) {
